@@ -131,3 +131,19 @@ pub fn Instruction.assembly(self) -> Text {
   if shape.has_target { operands.push("{@target}") }
   if operands.is_empty() { @op.mnemonic } else { "{@op.mnemonic} {operands.join(", ")}" }
 }
+
+// Reads a register's name, such as r7.
+pub fn parse_register(text: Str) -> Register? {
+  Register.of(try (try text.strip_prefix("r")).to_u64())
+}
+
+// Reads a number in decimal, or in hexadecimal after 0x.
+pub fn parse_word(text: Str) -> u32? {
+  number = if text.strip_prefix("0x") is some(hex) {
+    hex.parse_digits(16)
+  } else {
+    text.parse_digits(10)
+  }
+
+  u32.of(try number)
+}
