@@ -1,4 +1,5 @@
-// One core: its registers, its clock, and the instructions that no other core can observe.
+// One core: its registers, its clock, the instructions that no other core can observe, and its own
+// side of a transaction. The reads and writes of a transaction are tracked in memory.stet.
 import ./isa { Instruction, Operand, Register }
 
 pub const max_cores = 64  // A set of cores is one u64.
@@ -7,8 +8,30 @@ pub type CoreId = Int where 0 <= it < max_cores
 pub type CoreCount = Int where 1 <= it <= max_cores
 pub type Registers = [u32; isa.register_count]
 
-// What a core has done with its time.
-pub data Tally { paused_cycles: Int = 0 }
+// Why a transaction was aborted. Its handler finds the code in the low byte of the cause register.
+pub table Cause  | code: u32 | description: Str {
+  conflict       | 1         | "conflict with an older transaction"
+  plain_access   | 2         | "access from outside a transaction"
+  read_overflow  | 3         | "read table overflow"
+  write_overflow | 4         | "write table overflow"
+  explicit       | 5         | "abort instruction"
+}
+
+// A transaction's place in the order of first attempts. Of two, the lower is the older.
+pub type Birth = Int
+
+// What `begin` saves for an abort.
+pub data Checkpoint { registers: Registers, cause_register: Register, handler: u16, began_at: Int }
+
+// What a core has done with its time. A cycle is in at most one of the three counts of cycles.
+pub data Tally {
+  commits: Int = 0,
+  aborts: Int = 0,
+  give_ups: Int = 0,
+  committed_cycles: Int = 0,
+  wasted_cycles: Int = 0,
+  paused_cycles: Int = 0,
+}
 
 pub type Core {
   id: CoreId,
@@ -16,8 +39,11 @@ pub type Core {
   pub readonly registers: Registers = [0; isa.register_count],
   pub readonly pc: Size = 0,
   pub readonly clock: Int = 0,  // This is the cycle in which its next instruction starts.
+  pub readonly checkpoint: Checkpoint? = none,  // It has one while it's in a transaction.
+  pub readonly birth: Birth? = none,  // This outlasts an abort, so that the retry inherits it.
   pub readonly tally: Tally = Tally {},
 }
+  claim if @checkpoint is not none { @birth is not none }
 
 pub fn Core.new(id: CoreId, core_count: CoreCount) -> Core { Core { id, core_count } }
 
@@ -34,6 +60,67 @@ pub fn Core.set(edit self, register: Register, value: u32) { @registers[register
 pub fn Core.advance(edit self, cycles: Int) {
   @pc += 1
   @clock += cycles
+}
+
+pub inline fn Core.is_in_transaction(self) -> Bool { @checkpoint is not none }
+
+// Starts a transaction. It's born at `fresh`, unless it's a retry.
+pub fn Core.begin(edit self, cause_register: Register, handler: u16, fresh: Birth, cycles: Int) {
+  require not @is_in_transaction()
+  claim @checkpoint is some(saved)
+    and saved.registers == old @registers
+    and saved.cause_register == cause_register
+    and saved.handler == handler
+  claim @birth == (old @birth else fresh)
+
+  @checkpoint = Checkpoint { registers: @registers, cause_register, handler, began_at: @clock }
+  if @birth is none { @birth = fresh }
+  @advance(cycles)
+}
+
+pub fn Core.commit(edit self, cycles: Int) {
+  claim not @is_in_transaction() and @birth is none
+  claim @registers == old @registers
+
+  began_at = @checkpoint?.began_at else panic("only a transaction can commit")
+  @checkpoint = none
+  @birth = none
+  @advance(cycles)
+  @tally.commits += 1
+  @tally.committed_cycles += @clock - began_at
+}
+
+// Rolls the transaction back, and returns the cycles that it wasted. The handler starts in the
+// cycle `resumes_at`, even if the core had run further ahead than that.
+pub fn Core.abort(edit self, cause: u32, resumes_at: Int) -> Int {
+  // An abort restores every register except the one that reports its cause.
+  claim old @checkpoint is some(saved)
+    and @pc == saved.handler
+    and every r in 0..isa.register_count {
+      @registers[r] == if r == saved.cause_register { cause } else { saved.registers[r] }
+    }
+
+  claim not @is_in_transaction() and @birth == old @birth
+
+  saved = @checkpoint else panic("only a transaction can abort")
+  wasted = resumes_at - saved.began_at
+  @registers = saved.registers
+  @registers[saved.cause_register] = cause
+  @pc = saved.handler
+  @clock = resumes_at
+  @checkpoint = none
+  @tally.aborts += 1
+  @tally.wasted_cycles += wasted
+  wasted
+}
+
+// Forgets the aborted transaction, if there is one, so that the next `begin` isn't a retry.
+pub fn Core.give_up(edit self) {
+  require not @is_in_transaction()
+
+  if @birth is not none { @tally.give_ups += 1 }
+  @birth = none
+  @advance(1)
 }
 
 // Runs the instructions that start before `horizon`, and stops at the first that concerns the rest
@@ -54,7 +141,7 @@ pub fn Core.run_alone(edit self, code: [Instruction], horizon: Int) {
       :work => cycles = max(Int(x), 1)
       :pause => {
         cycles = max(Int(x), 1)
-        @tally.paused_cycles += cycles
+        if not @is_in_transaction() { @tally.paused_cycles += cycles }
       }
       :add => @registers[a] = b +% x
       :sub => @registers[a] = b -% x

@@ -52,3 +52,50 @@ test "it stops at the horizon, at shared memory and at a division by zero" {
   expect after("spin: jump spin", 50).clock == 50
   expect after("set r1, 1\n{each("load r1, [0]", "div r1, r1, 0", "rem r1, r1, r0")}").pc == 1
 }
+
+test "an abort restores every register except its cause's" (
+  before: Registers,
+  during: Registers,
+  cause_register: Register,
+) {
+  var core = Core.new(0, 1)
+  for r, value in before { core.set(u8(r), value) }
+  core.begin(cause_register, 7, 0, 5)
+  for r, value in during { core.set(u8(r), value) }
+  _ = core.abort(3, 30)
+
+  var expected = before
+  expected[cause_register] = 3
+  expect core.registers == expected and core.pc == 7 and not core.is_in_transaction()
+}
+
+test "a retry keeps its age until the core commits or gives up" {
+  var core = Core.new(0, 1)
+  core.begin(0, 0, 10, 5)
+  _ = core.abort(1, 30)
+  core.begin(0, 0, 11, 5)
+  expect core.birth == 10
+
+  if each(true, false) {
+    core.commit(5)
+  } else {
+    _ = core.abort(1, 60)
+    core.give_up()
+  }
+
+  core.begin(0, 0, 12, 5)
+  expect core.birth == 12
+}
+
+test "a pause in a transaction is counted with the transaction" {
+  code = assembler.assemble("begin r0, 0\npause 100\ncommit\nhalt").code
+  var core = Core.new(0, 1)
+  core.give_up()  // With nothing to give up, this isn't counted.
+  core.begin(0, 0, 0, 5)
+  expect core.abort(1, 31) == 30
+  core.begin(0, 0, 1, 5)
+  core.run_alone(code, 1000)
+  core.commit(5)
+  expect core.tally == Tally { commits: 1, aborts: 1, committed_cycles: 110, wasted_cycles: 30 }
+  expect core.clock == 141
+}
