@@ -1,11 +1,8 @@
 // One core: its registers, its clock, the instructions that no other core can observe, and its own
 // side of a transaction. The reads and writes of a transaction are tracked in memory.stet.
+import ./core_set { CoreCount, CoreId }
 import ./isa { Instruction, Operand, Register }
 
-pub const max_cores = 64  // A set of cores is one u64.
-
-pub type CoreId = Int where 0 <= it < max_cores
-pub type CoreCount = Int where 1 <= it <= max_cores
 pub type Registers = [u32; isa.register_count]
 
 // Why a transaction was aborted. Its handler finds the code in the low byte of the cause register.

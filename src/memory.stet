@@ -1,0 +1,120 @@
+// Shared memory, and the tables in which each core tracks its transaction.
+//
+// A transaction's writes wait in its write table until it commits, so `words` only ever holds what
+// every core may see. Each line also records which cores have it in their tables, so finding a
+// conflict is one lookup however many cores there are.
+import ./core_set { CoreCount, CoreId, CoreSet, has, only }
+
+pub const word_count = 1 << 16
+
+pub type Address = u16  // An address names a 32-bit word.
+
+pub type LineWords = Int
+  where it is 1 | 2 | 4 | 8 | 16 | 32 | 64, "has to be 1, 2, 4, 8, 16, 32 or 64"
+
+pub type TableSize = Int where 1 <= it <= 64
+
+pub data Geometry {
+  line_words: LineWords = 8,
+  read_entries: TableSize = 16,  // Each entry is a line.
+  write_entries: TableSize = 8,  // Each entry is a word.
+}
+
+pub type Access = read | write
+
+pub data Write { address: Address, value: u32 }
+
+data Tables { lines_read: List<u16> = [], writes: List<Write> = [] }
+data Line { readers: CoreSet = 0, writers: CoreSet = 0 }
+
+pub type Memory {
+  geometry: Geometry,
+  line_shift: Int,
+  pub readonly words: List<u32>,
+  lines: List<Line>,
+  tables: List<Tables>,
+}
+
+pub fn Memory.new(geometry: Geometry, core_count: CoreCount) -> Memory {
+  Memory {
+    geometry,
+    line_shift: geometry.line_words.trailing_zeros(),
+    words: List.filled(word_count, u32(0)),
+    lines: List.filled(word_count / geometry.line_words, Line {}),
+    tables: List.filled(core_count, Tables {}),
+  }
+}
+
+pub fn Memory.line_count(self) -> Size { @lines.size }
+
+pub inline fn Memory.line_of(self, address: Address) -> u16 { address >> @line_shift }
+
+// Returns the word as the core sees it, which includes its own transaction's writes.
+pub inline fn Memory.seen_by(self, core: CoreId, address: Address) -> u32 {
+  @tables[core].writes.last_where(write => write.address == address)?.value else @words[address]
+}
+
+// Returns the other cores whose transactions the access would conflict with.
+pub inline fn Memory.rivals(self, core: CoreId, address: Address, access: Access) -> CoreSet {
+  line = @lines[@line_of(address)]
+  holders = match access {
+    :read => line.writers
+    :write => line.writers | line.readers
+  }
+
+  holders & ~only(core)
+}
+
+// Returns whether the core's table has an entry for the access, or room for one.
+pub inline fn Memory.can_track(self, core: CoreId, address: Address, access: Access) -> Bool {
+  tables = @tables[core]
+  match access {
+    :read => tables.lines_read.size < @geometry.read_entries
+      or has(@lines[@line_of(address)].readers, core)
+    :write => tables.writes.size < @geometry.write_entries
+      or tables.writes.any(write => write.address == address)
+  }
+}
+
+pub fn Memory.track_read(edit self, core: CoreId, address: Address) {
+  require @can_track(core, address, :read), @rivals(core, address, :read) == 0
+
+  line = @line_of(address)
+  if has(@lines[line].readers, core) { return }
+  @lines[line].readers |= only(core)
+  @tables[core].lines_read.push(line)
+}
+
+// Writes to the core's table, where no other core can see it.
+pub fn Memory.track_write(edit self, core: CoreId, address: Address, value: u32) {
+  require @can_track(core, address, :write), @rivals(core, address, :write) == 0
+
+  @lines[@line_of(address)].writers |= only(core)
+  edit writes = @tables[core].writes
+  match writes.find_last_where(write => write.address == address) {
+    some(at) => writes[at].value = value
+    none => writes.push(Write { address, value })
+  }
+}
+
+// Writes for a core that isn't in a transaction.
+pub fn Memory.write_through(edit self, core: CoreId, address: Address, value: u32) {
+  require @rivals(core, address, :write) == 0
+
+  @words[address] = value
+}
+
+// Publishes all of the core's writes in one step, and empties its tables.
+pub fn Memory.commit(edit self, core: CoreId) {
+  for write in @tables[core].writes { @words[write.address] = write.value }
+  @discard(core)
+}
+
+// Empties the core's tables, and frees the lines that they held.
+pub fn Memory.discard(edit self, core: CoreId) {
+  edit tables = @tables[core]
+  for line in tables.lines_read { @lines[line].readers &= ~only(core) }
+  for write in tables.writes { @lines[write.address >> @line_shift].writers &= ~only(core) }
+  tables.lines_read.clear()
+  tables.writes.clear()
+}
