@@ -1,0 +1,30 @@
+// Which cores have a copy of each line. This only decides how long an access takes, since the data
+// is always in memory.stet. A cache never runs out of room.
+import ./core_set { CoreId, CoreSet, has, only }
+import ./memory { Access }
+
+pub type Caches { holders: List<CoreSet> }
+
+pub fn Caches.new(line_count: Size) -> Caches {
+  Caches { holders: List.filled(line_count, u64(0)) }
+}
+
+// Gives the core a copy of the line, and returns true for a hit. A write needs the only copy.
+pub inline fn Caches.fetch(edit self, core: CoreId, line: u16, access: Access) -> Bool {
+  before = @holders[line]
+  after = match access {
+    :read => before | only(core)
+    :write => only(core)
+  }
+
+  @holders[line] = after
+  after == before
+}
+
+test "readers keep their copies until another core writes" {
+  var caches = Caches.new(2)
+  expect not caches.fetch(0, 1, :read) and caches.fetch(0, 1, :read) and caches.fetch(0, 1, :write)
+  expect not caches.fetch(5, 1, :read) and caches.fetch(0, 1, :read)
+  expect not caches.fetch(5, 1, :write) and caches.fetch(5, 1, :write)
+  expect not caches.fetch(0, 1, :read) and not caches.fetch(0, 0, :read)
+}
