@@ -61,6 +61,10 @@ pub fn Core.advance(edit self, cycles: Int) {
 
 pub inline fn Core.is_in_transaction(self) -> Bool { @checkpoint is not none }
 
+pub inline fn Core.is_older_than(self, other: Core) -> Bool {
+  @birth is some(mine) and other.birth is some(theirs) and mine < theirs
+}
+
 // Starts a transaction. It's born at `fresh`, unless it's a retry.
 pub fn Core.begin(edit self, cause_register: Register, handler: u16, fresh: Birth, cycles: Int) {
   require not @is_in_transaction()

@@ -1,0 +1,211 @@
+// The whole multiprocessor. An instruction takes effect in the cycle in which it starts, and in one
+// cycle the cores go in the order of their numbers.
+//
+// Only the instructions that other cores can observe are really run in that order. Between those, a
+// core runs ahead by itself. If it's then aborted at an earlier cycle, the rollback undoes all that
+// it did too soon, so the result is the same as going cycle by cycle.
+import ./caches { Caches }
+import ./core { Cause, Core }
+import ./core_set { CoreCount, CoreId, CoreSet, has }
+import ./isa { Instruction }
+import ./memory { Access, Address, Geometry, Memory }
+import ./program { Program }
+import ./schedule { Schedule }
+
+// This is as far as the clock goes. It leaves room for a schedule's keys, and for sums over cores.
+pub const end_of_time = 1_000_000_000_000_000
+
+// This bounds the work that an abort can throw away, and how long a spinning core delays the rest.
+const run_ahead_cycles = 512
+
+const begin_cycles = 4
+const commit_cycles = 4
+
+pub type Delay = Int where 1 <= it <= 0xffff_ffff
+pub type CycleLimit = Int where 1 <= it <= end_of_time
+
+pub data Config {
+  geometry: Geometry = Geometry {},
+  miss_cycles: Delay = 30,
+  abort_cycles: Delay = 20,
+  max_cycles: CycleLimit = end_of_time,  // No instruction starts in this cycle or after it.
+}
+
+// The aborts that were charged to one address or one cause, and the cycles that they wasted.
+pub data Blame { aborts: Int = 0, wasted_cycles: Int = 0 }
+
+pub table Mistake  | message: Str {
+  division_by_zero | "division by zero"
+  bad_address      | "the address is past the end of memory"
+  in_transaction   | "that isn't allowed in a transaction"
+  no_transaction   | "there's no transaction"
+}
+
+// A mistake in a byte program, which ends the run.
+pub data Fault { core: CoreId, cycle: Int, pc: Size, instruction: Instruction, mistake: Mistake }
+
+pub type Machine {
+  config: Config,
+  programs: List<Program>,
+  program_of: List<Size>,
+  pub readonly cores: List<Core>,
+  pub readonly memory: Memory,
+  caches: Caches,
+  schedule: Schedule,
+  next_birth: core.Birth = 0,
+  pub readonly by_cause: List<Blame>,  // This is in the order of Cause.all.
+  pub readonly by_address: Map<Address, Blame> = Map(),
+}
+
+// The programs are dealt to the cores in turn.
+pub fn Machine.new(programs: [Program], core_count: CoreCount, config: Config) -> Machine {
+  require not programs.is_empty()
+
+  shared = Memory.new(config.geometry, core_count)
+  Machine {
+    config,
+    programs,
+    program_of: List.filled_by(core_count, id => id % programs.size),
+    cores: List.filled_by(core_count, id => Core.new(id, core_count)),
+    caches: Caches.new(shared.line_count()),
+    memory: shared,
+    schedule: Schedule.new(core_count),
+    by_cause: List.filled(Cause.all.size, Blame {}),
+  }
+}
+
+// Runs until every core has halted or reached the limit on cycles. Fails with a Fault.
+pub fn Machine.run(edit self) {
+  while @schedule.next() is some(turn) and turn.cycle < @config.max_cycles {
+    id = turn.core
+    pc = @cores[id].pc
+    instruction = @programs[@program_of[id]].code[pc]
+    @execute(id, instruction) catch mistake {
+      fail Fault { core: id, cycle: turn.cycle, pc, instruction, mistake }
+    }
+
+    if instruction.op is :halt {
+      @schedule.remove(id)
+    } else {
+      horizon = min(turn.cycle + run_ahead_cycles, @config.max_cycles)
+      @cores[id].run_alone(@programs[@program_of[id]].code, horizon)
+      @schedule.put(id, @cores[id].clock)
+    }
+  }
+}
+
+pub fn Machine.has_halted(self) -> Bool { @schedule.next() is none }
+
+// Returns the cycles that the slowest core took.
+pub fn Machine.elapsed(self) -> Int {
+  @cores.map(each => each.clock).max() else panic("a machine has a core")
+}
+
+// Carries out the instruction, unless it's one that the core can run alone.
+inline fn Machine.execute(edit self, id: CoreId, instruction: Instruction) {
+  x = @cores[id].value_of(instruction.x)
+  is_in_transaction = @cores[id].is_in_transaction()
+  match instruction.op {
+    :load | :store | :swap | :xadd | :cas => {
+      @access(id, instruction, Address.of(x) else fail Mistake.bad_address)
+    }
+    :halt | :begin | :giveup if is_in_transaction => fail Mistake.in_transaction
+    :commit | :abort if not is_in_transaction => fail Mistake.no_transaction
+    :div | :rem if x == 0 => fail Mistake.division_by_zero
+    :begin => {
+      @cores[id].begin(instruction.a, instruction.target, @next_birth, begin_cycles)
+      @next_birth += 1
+    }
+    :commit => {
+      @memory.commit(id)
+      @cores[id].commit(commit_cycles)
+    }
+    :abort => _ = @roll_back(id, :explicit, x, @cores[id].clock)
+    :giveup => @cores[id].give_up()
+    else => {}
+  }
+}
+
+inline fn Machine.access(edit self, id: CoreId, instruction: Instruction, address: Address) {
+  access: Access = if instruction.op is :load { :read } else { :write }
+  if not @contend(id, address, access) { return }
+
+  edit accessor = @cores[id]
+  found = @memory.seen_by(id, address)
+  a = accessor.registers[instruction.a]
+  stored = match instruction.op {
+    :xadd => found +% a
+    :cas => if found == a { accessor.registers[instruction.b] } else { found }
+    else => a
+  }
+
+  match (access, accessor.is_in_transaction()) {
+    (:read, false) => {}
+    (:read, true) => @memory.track_read(id, address)
+    (:write, false) => @memory.write_through(id, address, stored)
+    (:write, true) => @memory.track_write(id, address, stored)
+  }
+
+  if instruction.op is not :store { accessor.set(instruction.a, found) }
+  is_hit = @caches.fetch(id, @memory.line_of(address), access)
+  accessor.advance(if is_hit { 1 } else { @config.miss_cycles })
+}
+
+// Settles an access's conflicts. Either every rival is aborted and it returns true, or else the
+// core's own transaction is, and no rival is disturbed.
+inline fn Machine.contend(edit self, id: CoreId, address: Address, access: Access) -> Bool {
+  now = @cores[id].clock
+  rivals = @memory.rivals(id, address, access)
+  if not @cores[id].is_in_transaction() {
+    if rivals != 0 { @abort_all(rivals, :plain_access, address, now) }
+    return true
+  }
+
+  if not @memory.can_track(id, address, access) {
+    @abort_at(id, if access is :read { :read_overflow } else { :write_overflow }, address, now)
+    return false
+  }
+
+  if rivals == 0 { return true }
+  if @has_elder(rivals, id) {
+    @abort_at(id, :conflict, address, now)
+    return false
+  }
+
+  @abort_all(rivals, :conflict, address, now)
+  true
+}
+
+fn Machine.has_elder(self, rivals: CoreSet, id: CoreId) -> Bool {
+  for rival in core_set.members(rivals) {
+    if @cores[rival].is_older_than(@cores[id]) { return true }
+  }
+
+  false
+}
+
+fn Machine.abort_all(edit self, victims: CoreSet, cause: Cause, address: Address, now: Int) {
+  for victim in core_set.members(victims) {
+    @abort_at(victim, cause, address, now)
+    @schedule.put(victim, @cores[victim].clock)
+  }
+}
+
+fn Machine.abort_at(edit self, id: CoreId, cause: Cause, address: Address, now: Int) {
+  wasted = @roll_back(id, cause, 0, now)
+  @by_address.get_or_insert(address, Blame {}).charge(wasted)
+}
+
+// Returns the cycles that were wasted. The detail goes above the cause's code in the cause
+// register.
+fn Machine.roll_back(edit self, id: CoreId, cause: Cause, detail: u32, now: Int) -> Int {
+  @memory.discard(id)
+  wasted = @cores[id].abort(cause.code | (detail <<% 8), now + @config.abort_cycles)
+  @by_cause[Int(cause)].charge(wasted)
+  wasted
+}
+
+fn Blame.charge(edit self, wasted_cycles: Int) {
+  @aborts += 1
+  @wasted_cycles += wasted_cycles
+}

@@ -1,0 +1,127 @@
+// Each test gives every core a program of its own. A miss takes 30 cycles, an abort 20, and a begin
+// or a commit 4.
+import ./assembler
+
+fn run_with(sources: [Str], config: Config = Config {}) -> Machine {
+  var machine = Machine.new(
+    sources.map(source => assembler.assemble(source.replace("|", "\n"))),
+    sources.size,
+    config,
+  )
+  machine.run()
+  machine
+}
+
+// A program that tries the body once as a transaction, and leaves any cause in r15.
+fn once(before: Str, body: Str) -> Text {
+  "{before} | begin r15, end | {body} | commit | end: halt"
+}
+
+fn Machine.causes(self) -> List<u32> { @cores.map(each => each.registers[15]) }
+
+test "plain and atomic accesses" {
+  machine = run_with([
+    "set r1, 5 | store r1, [9] | set r2, 2 | xadd r2, [9] | set r3, 1 | swap r3, [9] | set r4, 3 | cas r4, r1, [9] | load r5, [9] | set r6, 1 | cas r6, r1, [9] | halt",
+  ])
+  expect machine.cores[0].registers[1..7] == [5, 5, 7, 1, 1, 1] and machine.memory.words[9] == 5
+  expect machine.elapsed() == 40 and machine.has_halted()
+}
+
+test "the older transaction survives, whichever touches the line first" {
+  // Core 1 is the older. The line is words 8 to 15.
+  (older_wait, younger_wait) = each((100, 0), (0, 50))
+  (older_op, younger_op) = each(("store", "store"), ("store", "load"), ("load", "store"))
+  machine = run_with([
+    once("work 2", "work {younger_wait} | {younger_op} r1, [8] | work 200"),
+    once("", "work {older_wait} | {older_op} r1, [15] | work 200"),
+  ])
+  expect machine.causes() == [1, 0]
+  expect machine.by_address.keys() == [if older_wait > 0 { 15 } else { 8 }]
+}
+
+test "of two that begin in one cycle, the lower core is the older" {
+  expect run_with([once("", "work 9 | store r1, [0]"), once("", "store r1, [0]")]).causes()
+    == [0, 1]
+}
+
+test "readers of one line, and writers of different lines, don't conflict" {
+  machine =
+    run_with([once("", "load r1, [0] | store r1, [15]"), once("", "load r1, [0] | store r1, [16]")])
+  expect machine.causes() == [0, 0]
+}
+
+test "a writer that loses to an older reader doesn't disturb a younger one" {
+  reader = once("", "load r1, [0] | work 200")
+  expect run_with([reader, once("", "work 50 | store r1, [0]"), reader]).causes() == [0, 1, 0]
+}
+
+test "a retry beats a transaction that began after its first attempt, unless it gave up" {
+  gives_up = each(false, true)
+  retry = once(if gives_up { "giveup" } else { "" }, "work 50 | store r1, [0]")
+  machine = run_with([
+    "begin r14, again | abort 0 | again: {retry}",
+    once("work 10", "store r1, [0] | work 200"),
+  ])
+  expect machine.causes() == if gives_up { [1, 0] } else { [0, 1] }
+}
+
+test "a plain access aborts even the oldest, and sees none of its writes" {
+  machine = run_with([
+    once("set r1, 7", "store r1, [0] | store r1, [64] | set r1, 8 | work 500"),
+    "work 100 | load r1, [0] | load r2, [64] | halt",
+  ])
+  expect machine.causes() == [2, 0] and machine.cores[0].registers[1] == 7
+  expect machine.cores[1].registers[1..3] == [0, 0] and machine.memory.words[64] == 0
+
+  // The abort cuts the work short.
+  expect machine.cores[0].clock == 120
+  expect machine.by_address.get(0) == Blame { aborts: 1, wasted_cycles: 119 }
+}
+
+test "a full table still commits, and one more entry rolls everything back" {
+  config = Config { geometry: Geometry { read_entries: 2, write_entries: 2 } }
+  full = "load r2, [0] | load r2, [8] | store r1, [1] | store r1, [2]"
+  (extra, cause) =
+    each(("load r2, [9] | store r1, [1]", 0), ("load r2, [16]", 3), ("store r1, [3]", 4))
+  machine = run_with([once("set r1, 7", "{full} | {extra}")], config)
+  expect machine.causes() == [u32(cause)]
+  expect machine.memory.words[1..4] == if cause == 0 { [7, 7, 0] } else { [0, 0, 0] }
+}
+
+test "an abort instruction reports its operand, and is charged to no address" {
+  machine = run_with([once("", "abort 0x12")])
+  expect machine.causes() == [0x1205] and machine.by_address.is_empty()
+}
+
+// Runs the program beside one that never halts.
+fn mistake_in(source: Str) -> Mistake? {
+  _ = run_with(["spin: jump spin", "{source} | halt"]) catch Fault(fault) {
+    expect fault.core == 1 and fault.pc == 1
+    return fault.mistake
+  }
+
+  none
+}
+
+test mistake_in {
+  "set r1, 1 | div r1, r1, r2"    => :division_by_zero
+  "set r1, 65536 | load r1, [r1]" => :bad_address
+  "begin r1, 0 | begin r1, 0"     => :in_transaction
+  "begin r1, 0 | giveup"          => :in_transaction
+  "begin r1, 0"                   => :in_transaction
+  "work 1 | commit"               => :no_transaction
+  "work 1 | abort 0"              => :no_transaction
+}
+
+test "a mistake that an earlier abort would have prevented isn't made" {
+  machine = run_with([
+    once("", "load r1, [0] | work 50 | div r1, r1, r1"),
+    "work 40 | store r1, [0] | halt",
+  ])
+  expect machine.causes() == [2, 0]
+}
+
+test "the limit on cycles stops a program that never halts" {
+  machine = run_with(["spin: jump spin", "halt"], Config { max_cycles: 2000 })
+  expect not machine.has_halted() and machine.elapsed() == 2000
+}
