@@ -20,14 +20,16 @@ const run_ahead_cycles = 512
 
 const begin_cycles = 4
 const commit_cycles = 4
+pub const default_miss_cycles = 30
+pub const default_abort_cycles = 20
 
 pub type Delay = Int where 1 <= it <= 0xffff_ffff
 pub type CycleLimit = Int where 1 <= it <= end_of_time
 
 pub data Config {
   geometry: Geometry = Geometry {},
-  miss_cycles: Delay = 30,
-  abort_cycles: Delay = 20,
+  miss_cycles: Delay = default_miss_cycles,
+  abort_cycles: Delay = default_abort_cycles,
   max_cycles: CycleLimit = end_of_time,  // No instruction starts in this cycle or after it.
 }
 
@@ -43,6 +45,12 @@ pub table Mistake  | message: Str {
 
 // A mistake in a byte program, which ends the run.
 pub data Fault { core: CoreId, cycle: Int, pc: Size, instruction: Instruction, mistake: Mistake }
+
+pub Fault is Shown {
+  fn text(self) -> Text {
+    "core {@core}, cycle {@cycle}, instruction {@pc} ({@instruction.assembly()}): {@mistake.message}"
+  }
+}
 
 pub type Machine {
   config: Config,

@@ -3,22 +3,63 @@ import cli
 import io
 import system
 import ./assembler
+import ./core_set { CoreCount }
+import ./machine { Config, CycleLimit, Delay, Machine }
+import ./memory { Geometry, LineWords, TableSize }
 import ./program { Program }
+import ./report
 
 // Emulates a multiprocessor with hardware transactions.
 type Command =
+  // run byte programs, which are dealt to the cores in turn
+  | run(programs: Files, RunOptions, Hardware)
   | asm(source: cli.File, AsmOptions)  // turn assembly text into a byte program
   | list(program: cli.File)            // print a byte program as assembly text
+
+type Files = List<cli.File> where it.size > 0
+
+data RunOptions {
+  cores: CoreCount?,  // how many cores, by default one for each program
+  top: Size = 10,     // how many addresses to list
+  per_core: Bool,     // also list what each core did
+  dump: Bool,         // also list the final registers and memory
+}
+
+data Hardware {
+  line_words: LineWords = memory.default_line_words,        // words in a cache line
+  read_entries: TableSize = memory.default_read_entries,    // lines that a transaction can read
+  write_entries: TableSize = memory.default_write_entries,  // words that a transaction can write
+  miss_cycles: Delay = machine.default_miss_cycles,         // cycles for a cache miss
+  abort_cycles: Delay = machine.default_abort_cycles,       // cycles for a rollback
+  max_cycles: CycleLimit?,                                  // stop after this many cycles
+}
 
 data AsmOptions {
   out: cli.File,  // where to write the byte program
 }
 
 Command is cli.Cli
+RunOptions is cli.Cli
+Hardware is cli.Cli
 AsmOptions is cli.Cli { out as "-o --out FILE" }
 
 // The ways that a command can fail, apart from an io.Error. Each holds the message for the user.
-type Failure = bad_program(Text) | bad_usage(Text)
+type Failure = bad_program(Text) | bad_usage(Text) | unfinished(Text)
+
+fn Hardware.config(self) -> Config {
+  Config {
+    geometry: Geometry {
+      line_words: @line_words,
+      read_entries: @read_entries,
+      write_entries: @write_entries,
+    },
+    miss_cycles: @miss_cycles,
+    abort_cycles: @abort_cycles,
+    max_cycles: @max_cycles else machine.end_of_time,
+  }
+}
+
+fn print(text: Str) { io.with_stdout(add => add(text)) }
 
 fn read_program(file: cli.File) -> Program {
   bytes = io.read(file.path())
@@ -38,10 +79,33 @@ fn assemble_file(source: cli.File, out: Path) {
   io.save_or_print(out, add => add(assembled.encode()))
 }
 
+fn run_programs(files: Files, options: RunOptions, config: Config) {
+  core_count = options.cores else CoreCount.of(files.size) else core_set.max_cores
+  if core_count < files.size { fail Failure.bad_usage("there are more programs than cores") }
+  programs = files.map(file => read_program(file))
+
+  var emulated = Machine.new(programs, core_count, config)
+  emulated.run() catch fault {
+    fail Failure.bad_program("{files[fault.core % files.size].text()}: {fault}")
+  }
+
+  detail = report.Detail {
+    top_addresses: options.top,
+    per_core: options.per_core,
+    dump: options.dump,
+  }
+
+  print(report.describe(emulated, detail))
+  if not emulated.has_halted() {
+    fail Failure.unfinished("not every core halted within {config.max_cycles} cycles")
+  }
+}
+
 fn perform(command: Command) {
   match command {
+    :run(files, options, hardware) => run_programs(files, options, hardware.config())
     :asm(source, options) => assemble_file(source, options.out.path())
-    :list(file) => io.write_stdout(read_program(file).listing())
+    :list(file) => print(read_program(file).listing())
   }
 }
 
@@ -55,6 +119,7 @@ fn main() -> u8 {
     return match e {
       Failure(:bad_program(message)) => complain(1, message)
       Failure(:bad_usage(message)) => complain(2, message)
+      Failure(:unfinished(message)) => complain(3, message)
       io.Error(error) => complain(2, error.unquoted())
     }
   }

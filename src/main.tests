@@ -1,5 +1,6 @@
 // These tests run the real main on a simulated machine.
 import server/scenarios { CommandResult, read_file, read_file_bytes, run_command, write_file }
+import ./assembler
 
 fn with_tool(scene: fn()) { scenarios.run(main, autostart: false, scene) }
 
@@ -43,5 +44,66 @@ test "asm writes nothing after a mistake, and never over its source" with scenar
     expect run_command("asm p.s -o ./p.s")
       == CommandResult { exit_code: 2, stderr: "htm: --out would overwrite the source\n" }
     expect read_file("p.s") == "halt\n"
+  })
+}
+
+fn write_program(path: Str, source: Str) { write_file(path, assembler.assemble(source).encode()) }
+
+test "run deals the programs to the cores in turn" with scenarios {
+  with_tool(() => {
+    write_program("a.bin", "set r1, 1\nxadd r1, [5]\nhalt")
+    write_program("b.bin", "set r1, 100\nxadd r1, [5]\nhalt")
+    expect run_command("run a.bin b.bin --dump").stdout.ends_with("[5] 101\n")
+    expect run_command("run a.bin b.bin --dump --cores 5").stdout.ends_with("[5] 203\n")
+    expect run_command("run a.bin b.bin --cores 1")
+      == CommandResult { exit_code: 2, stderr: "htm: there are more programs than cores\n" }
+    expect run_command("run{" a.bin".repeat(65)}").exit_code == 2
+  })
+}
+
+test "each option for the hardware has its effect" with scenarios {
+  with_tool(() => {
+    write_program(
+      "p.bin",
+      "begin r1, end\nload r2, [0]\nload r2, [8]\nstore r2, [0]\nstore r2, [1]\ncommit\nend: halt",
+    )
+    for (options, cycles) in [
+      ("", 70),
+      ("--miss-cycles 100", 210),
+      ("--line-words 16", 41),
+      ("--read-entries 1", 54),
+      ("--write-entries 1", 85),
+      ("--write-entries 1 --abort-cycles 5", 70),
+    ] {
+      expect run_command("run p.bin {options}").stdout
+        .starts_with("1 core halted after {cycles} cycles.")
+    }
+
+    for options in [
+      "--line-words 3", "--cores 0", "--cores 65", "--read-entries 65", "--miss-cycles 0",
+    ] {
+      expect run_command("run p.bin {options}").exit_code == 2
+    }
+  })
+}
+
+test "a fault exits with 1, and says where it was" with scenarios {
+  with_tool(() => {
+    write_program("good.bin", "halt")
+    write_program("bad.bin", "work 7\nload r1, [70000]\nhalt")
+    expect run_command("run good.bin bad.bin") == CommandResult {
+      exit_code: 1,
+      stderr: "htm: bad.bin: core 1, cycle 7, instruction 1 (load r1, [70000]): the address is past the end of memory\n",
+    }
+  })
+}
+
+test "a run that reaches its limit is still reported, and exits with 3" with scenarios {
+  with_tool(() => {
+    write_program("p.bin", "spin: jump spin")
+    result = run_command("run p.bin --cores 2 --max-cycles 1000")
+    expect result.stdout.starts_with("2 cores stopped unfinished after 1,000 cycles.\n")
+    expect result.exit_code == 3
+      and result.stderr == "htm: not every core halted within 1000 cycles\n"
   })
 }

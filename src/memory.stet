@@ -6,6 +6,9 @@
 import ./core_set { CoreCount, CoreId, CoreSet, has, only }
 
 pub const word_count = 1 << 16
+pub const default_line_words = 8
+pub const default_read_entries = 16
+pub const default_write_entries = 8
 
 pub type Address = u16  // An address names a 32-bit word.
 
@@ -15,9 +18,9 @@ pub type LineWords = Int
 pub type TableSize = Int where 1 <= it <= 64
 
 pub data Geometry {
-  line_words: LineWords = 8,
-  read_entries: TableSize = 16,  // Each entry is a line.
-  write_entries: TableSize = 8,  // Each entry is a word.
+  line_words: LineWords = default_line_words,
+  read_entries: TableSize = default_read_entries,    // Each entry is a line.
+  write_entries: TableSize = default_write_entries,  // Each entry is a word.
 }
 
 pub type Access = read | write

@@ -1,0 +1,73 @@
+import ./assembler
+import ./machine { Config }
+import ./memory { Geometry }
+
+fn report_on(source: Str, detail: Detail) -> Text {
+  config = Config { geometry: Geometry { write_entries: 1 } }
+  var emulated = Machine.new([assembler.assemble(source)], 1, config)
+  emulated.run()
+  describe(emulated, detail)
+}
+
+// Each overflow wastes 4 cycles to begin, 20 to roll back, and 1 for a store that hits.
+const overflows = """
+  load r1, [0]
+  begin r2, second
+  store r1, [0]
+  store r1, [300]
+  second: begin r2, third
+  store r1, [0]
+  store r1, [200]
+  third: begin r2, fourth
+  store r1, [0]
+  store r1, [100]
+  fourth: begin r2, fifth
+  store r1, [0]
+  store r1, [300]
+  fifth: begin r2, last
+  abort 0
+  last: giveup
+  pause 1000
+  begin r3, last
+  store r2, [7]
+  commit
+  halt
+  """
+
+test "every part of a report" {
+  expect report_on(overflows, Detail { top_addresses: 2, per_core: true, dump: true }) == """
+    1 core halted after 1,164 cycles.
+
+    commits   1
+    aborts    5
+    give-ups  1
+
+    time on all cores  cycles  share
+    committed               9   0.8%
+    wasted                124  10.7%
+    paused              1,000  85.9%
+    other                  31   2.7%
+
+    cause                 aborts  share  wasted cycles
+    write table overflow       4  80.0%            100
+    abort instruction          1  20.0%             24
+
+    address  aborts  share  wasted cycles
+    300           2  40.0%             50
+    100           1  20.0%             25
+
+    core  cycles  commits  aborts  give-ups  wasted cycles
+    0      1,164        1       5         1            124
+
+    registers that aren't zero
+    core 0: r2=5
+
+    words that aren't zero
+    [7] 5
+
+    """
+}
+
+test "a run of no cycles has no shares, and no tables of aborts" {
+  expect report_on("halt", Detail {}).ends_with("other                   0      -\n")
+}
