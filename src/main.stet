@@ -4,6 +4,7 @@ import io
 import system
 import ./assembler
 import ./core_set { CoreCount }
+import ./isa { Register }
 import ./machine { Config, CycleLimit, Delay, Machine }
 import ./memory { Geometry, LineWords, TableSize }
 import ./program { Program }
@@ -19,10 +20,11 @@ type Command =
 type Files = List<cli.File> where it.size > 0
 
 data RunOptions {
-  cores: CoreCount?,  // how many cores, by default one for each program
-  top: Size = 10,     // how many addresses to list
-  per_core: Bool,     // also list what each core did
-  dump: Bool,         // also list the final registers and memory
+  cores: CoreCount?,        // how many cores, by default one for each program
+  set: List<(Text, Text)>,  // give a value to the param instruction for a register
+  top: Size = 10,           // how many addresses to list
+  per_core: Bool,           // also list what each core did
+  dump: Bool,               // also list the final registers and memory
 }
 
 data Hardware {
@@ -39,7 +41,7 @@ data AsmOptions {
 }
 
 Command is cli.Cli
-RunOptions is cli.Cli
+RunOptions is cli.Cli { set as "--set REGISTER=VALUE" }
 Hardware is cli.Cli
 AsmOptions is cli.Cli { out as "-o --out FILE" }
 
@@ -66,6 +68,32 @@ fn read_program(file: cli.File) -> Program {
   Program.decode(bytes) catch e { fail Failure.bad_program("{file.text()}: {e}") }
 }
 
+// Reads the programs, and gives their params the values from --set.
+fn read_programs(files: Files, settings: [(Text, Text)]) -> List<Program> {
+  var programs = files.map(file => read_program(file))
+  for (name, text) in settings {
+    (register, value) = (param_register(programs, name), param_value(text))
+    for edit each in programs { each.set_param(register, value) }
+  }
+
+  programs
+}
+
+// A register that no program asks for is refused, since setting it would quietly do nothing.
+fn param_register(programs: [Program], name: Str) -> Register {
+  register =
+    isa.parse_register(name) else fail Failure.bad_usage("'{name}' isn't a register from r0 to r15")
+  if not programs.any(each => each.has_param(register)) {
+    fail Failure.bad_usage("no program has a param instruction for {name}")
+  }
+
+  register
+}
+
+fn param_value(text: Str) -> u32 {
+  isa.parse_word(text) else fail Failure.bad_usage("'{text}' isn't a number from 0 to 4294967295")
+}
+
 fn assemble_file(source: cli.File, out: Path) {
   text = io.read(source.path()).utf8_lossy()
   if io.is_same_file(source.path(), out) {
@@ -82,7 +110,7 @@ fn assemble_file(source: cli.File, out: Path) {
 fn run_programs(files: Files, options: RunOptions, config: Config) {
   core_count = options.cores else CoreCount.of(files.size) else core_set.max_cores
   if core_count < files.size { fail Failure.bad_usage("there are more programs than cores") }
-  programs = files.map(file => read_program(file))
+  programs = read_programs(files, options.set)
 
   var emulated = Machine.new(programs, core_count, config)
   emulated.run() catch fault {

@@ -107,3 +107,20 @@ test "a run that reaches its limit is still reported, and exits with 3" with sce
       and result.stderr == "htm: not every core halted within 1000 cycles\n"
   })
 }
+
+test "--set replaces the value of a param, and of nothing else" with scenarios {
+  with_tool(() => {
+    write_program("p.bin", "set r1, 3\nset r3, r1\nparam r1, 5\nparam r2, 6\nhalt")
+    expect run_command("run p.bin --dump").stdout.contains("core 0: r1=5 r2=6 r3=3\n")
+    expect run_command("run p.bin --dump --set r1=0x10").stdout
+      .contains("core 0: r1=16 r2=6 r3=3\n")
+    for (setting, message) in [
+      ("r3=1", "no program has a param instruction for r3"),
+      ("r16=1", "'r16' isn't a register from r0 to r15"),
+      ("r1=4294967296", "'4294967296' isn't a number from 0 to 4294967295"),
+    ] {
+      expect run_command("run p.bin --set {setting}")
+        == CommandResult { exit_code: 2, stderr: "htm: {message}\n" }
+    }
+  })
+}

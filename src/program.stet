@@ -1,7 +1,7 @@
 // A byte program is the four bytes "HTM1", and then its instructions.
 must not panic
 
-import ./isa { Instruction }
+import ./isa { Instruction, Register }
 
 const magic = "HTM1"
 const instruction_bytes = 8
@@ -57,6 +57,17 @@ pub fn Program.encode(self) -> List<u8> {
   var bytes = copy magic.bytes
   for instruction in @code { bytes.put_le64(instruction.encode()) }
   bytes
+}
+
+pub fn Program.has_param(self, register: Register) -> Bool {
+  @code.any(each => each.op is :param and each.a == register)
+}
+
+// Makes each `param` instruction for the register give this value, in place of its own.
+pub fn Program.set_param(edit self, register: Register, value: u32) {
+  for edit each in @code {
+    if each.op is :param and each.a == register { each.x = :number(value) }
+  }
 }
 
 // Returns assembly text for the program, with each instruction's number in a comment.
