@@ -1,0 +1,112 @@
+// Whole programs under contention, judged by what their users would see and not by the model.
+import ./assembler
+import ./machine { Config, Delay, Machine }
+import ./memory { Geometry, LineWords }
+
+const one_lock: [u8] = embed "../examples/one_lock.s"
+const item_locks: [u8] = embed "../examples/item_locks.s"
+const transactions: [u8] = embed "../examples/transactions.s"
+
+type FewCores = Int where 1 <= it <= 8
+type Percent = u32 where it <= 100
+type ShortDelay = Delay where it <= 60
+type Attempts = u32 where it <= 3
+
+fn finished(sources: [Str], core_count: Int, config: Config, params: [(u8, u32)] = []) -> Machine {
+  var programs = sources.map(source => assembler.assemble(source))
+  for (register, value) in params {
+    for edit each in programs { each.set_param(register, value) }
+  }
+
+  var emulated = Machine.new(programs, core_count, Config { ..config, max_cycles: 10_000_000 })
+  emulated.run()
+  expect emulated.has_halted()
+  emulated
+}
+
+test "no sale is lost or counted twice, with locks or without" (
+  core_count: FewCores,
+  popular: Percent,
+  attempts: Attempts,
+  line_words: LineWords,
+  has_tiny_table: Bool,
+) {
+  set_time_limit(120s)
+
+  // A read table of one entry can't hold both the lock and a counter.
+  config = Config {
+    geometry: Geometry { line_words, read_entries: if has_tiny_table { 1 } else { 2 } },
+  }
+
+  params: List<(u8, u32)> = [(15, 20), (14, popular), (11, attempts)]
+  optimistic = finished([transactions.utf8_lossy()], core_count, config, params)
+  expect optimistic.memory.words.sum(word => Int(word)) == 20 * core_count
+  for source in [one_lock, item_locks] {
+    expect finished([source.utf8_lossy()], core_count, config, params).memory.words
+      == optimistic.memory.words
+  }
+}
+
+// Adds 1 to words 0 and 64 together, 30 times, and never gives up.
+const updater = """
+  again: begin r1, again
+  load r2, [0]
+  add r2, r2, 1
+  store r2, [0]
+  work 15
+  store r2, [64]
+  commit
+  add r3, r3, 1
+  mix r4, r3
+  and r4, r4, 127
+  work r4
+  jlt r3, 30, again
+  halt
+  """
+
+// It faults if it ever sees the two words differ, even in a transaction that would then abort.
+const auditor = """
+  again: begin r1, again
+  load r2, [0]
+  work 25
+  load r4, [64]
+  jeq r2, r4, equal
+  div r0, r0, 0
+  equal: commit
+  add r3, r3, 1
+  jlt r3, 30, again
+  halt
+  """
+
+// It uses no transaction, and faults if it sees the first write of one without the second.
+const onlooker = """
+  again: load r2, [0]
+  load r4, [64]
+  jge r4, r2, complete
+  div r0, r0, 0
+  complete: add r3, r3, 1
+  mix r4, r3
+  and r4, r4, 255
+  work r4
+  jlt r3, 60, again
+  halt
+  """
+
+test "nobody sees half of a transaction" (
+  updaters: FewCores,
+  miss_cycles: ShortDelay,
+  abort_cycles: ShortDelay,
+) {
+  sources = List<Str>.filled(updaters, updater) + [auditor, onlooker]
+  emulated = finished(sources, sources.size, Config { miss_cycles, abort_cycles })
+  expect emulated.memory.words[0] == 30 * updaters and emulated.memory.words[64] == 30 * updaters
+}
+
+test "a long transaction isn't starved by a stream of short ones" {
+  short = "again: begin r1, again\nload r2, [0]\nstore r2, [0]\ncommit\njump again"
+  long = "work 100\nagain: begin r1, again\nload r2, [0]\nwork 1000\nstore r2, [0]\ncommit\nhalt"
+  programs = [short, short, short, long].map(source => assembler.assemble(source))
+  var emulated = Machine.new(programs, 4, Config { max_cycles: 3000 })
+  emulated.run()
+  expect emulated.cores[3].tally.commits == 1
+}
