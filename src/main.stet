@@ -3,6 +3,7 @@ import cli
 import io
 import system
 import ./assembler
+import ./comparison { Contender, Param }
 import ./core_set { CoreCount }
 import ./isa { Register }
 import ./machine { Config, CycleLimit, Delay, Machine }
@@ -14,6 +15,8 @@ import ./report
 type Command =
   // run byte programs, which are dealt to the cores in turn
   | run(programs: Files, RunOptions, Hardware)
+  // show when the challenger finishes sooner than the baseline
+  | compare(baseline: cli.File, challenger: cli.File, CompareOptions, Hardware)
   | asm(source: cli.File, AsmOptions)  // turn assembly text into a byte program
   | list(program: cli.File)            // print a byte program as assembly text
 
@@ -25,6 +28,12 @@ data RunOptions {
   top: Size = 10,           // how many addresses to list
   per_core: Bool,           // also list what each core did
   dump: Bool,               // also list the final registers and memory
+}
+
+data CompareOptions {
+  cores: Text = "1,2,4,8,16,32,64",  // the numbers of cores to try, with a column for each
+  vary: (Text, Text)?,               // the values to try for a param, with a row for each
+  set: List<(Text, Text)>,           // give a value to the param instruction for a register
 }
 
 data Hardware {
@@ -42,11 +51,16 @@ data AsmOptions {
 
 Command is cli.Cli
 RunOptions is cli.Cli { set as "--set REGISTER=VALUE" }
+
+CompareOptions is cli.Cli {
+  cores as "--cores N,N", vary as "--vary REGISTER=VALUES", set as "--set REGISTER=VALUE"
+}
+
 Hardware is cli.Cli
 AsmOptions is cli.Cli { out as "-o --out FILE" }
 
-// The ways that a command can fail, apart from an io.Error. Each holds the message for the user.
-type Failure = bad_program(Text) | bad_usage(Text) | unfinished(Text)
+// The ways that a command can fail, apart from an io.Error.
+type Failure = bad_program(Text) | bad_usage(Text) | unfinished(CycleLimit)
 
 fn Hardware.config(self) -> Config {
   Config {
@@ -124,14 +138,48 @@ fn run_programs(files: Files, options: RunOptions, config: Config) {
   }
 
   print(report.describe(emulated, detail))
-  if not emulated.has_halted() {
-    fail Failure.unfinished("not every core halted within {config.max_cycles} cycles")
+  if not emulated.has_halted() { fail Failure.unfinished(config.max_cycles) }
+}
+
+fn compare_programs(
+  baseline: cli.File,
+  challenger: cli.File,
+  options: CompareOptions,
+  config: Config,
+) {
+  core_counts = options.cores.split(',').map(text => parse_core_count(text))
+  programs = read_programs([baseline, challenger], options.set)
+  var rows: List<Param?> = [none]
+  if options.vary is some((name, values)) {
+    register = param_register(programs, name)
+    rows = values.split(',').map(text => some(Param { register, value: param_value(text) }))
   }
+
+  compared = comparison.compare(comparison.Plan {
+    baseline: Contender { name: baseline.text(), program: programs[0] },
+    challenger: Contender { name: challenger.text(), program: programs[1] },
+    core_counts,
+    rows,
+    config,
+  }) catch fault {
+    fail Failure.bad_program("{fault}")
+  }
+
+  print(compared.describe())
+  if not compared.is_complete() { fail Failure.unfinished(config.max_cycles) }
+}
+
+fn parse_core_count(text: Str) -> CoreCount {
+  if text.to_u64() is some(number) and CoreCount.of(number) is some(count) { return count }
+  fail Failure.bad_usage("--cores takes numbers from 1 to {core_set.max_cores}, as in 1,2,4")
 }
 
 fn perform(command: Command) {
   match command {
     :run(files, options, hardware) => run_programs(files, options, hardware.config())
+    :compare(baseline, challenger, options, hardware) => {
+      compare_programs(baseline, challenger, options, hardware.config())
+    }
     :asm(source, options) => assemble_file(source, options.out.path())
     :list(file) => print(read_program(file).listing())
   }
@@ -147,7 +195,7 @@ fn main() -> u8 {
     return match e {
       Failure(:bad_program(message)) => complain(1, message)
       Failure(:bad_usage(message)) => complain(2, message)
-      Failure(:unfinished(message)) => complain(3, message)
+      Failure(:unfinished(limit)) => complain(3, "not every core halted within {limit} cycles")
       io.Error(error) => complain(2, error.unquoted())
     }
   }

@@ -124,3 +124,24 @@ test "--set replaces the value of a param, and of nothing else" with scenarios {
     }
   })
 }
+
+test "compare prints a table, and checks its lists" with scenarios {
+  with_tool(() => {
+    write_program("a.bin", "param r1, 299\nwork r1\nhalt")
+    write_program("b.bin", "param r2, 99\nwork r2\nhalt")
+    expect run_command("compare a.bin b.bin --cores 1,64").stdout
+      .ends_with("cores         1      64\nspeedup  *3.00x  *3.00x\n")
+    expect run_command("compare a.bin b.bin --cores 2 --set r1=99 --vary r2=49,199").stdout
+      .ends_with("r2=49   *2.00x\nr2=199   0.50x\n")
+    expect run_command("compare a.bin b.bin --max-cycles 200").exit_code == 3
+    for options in ["--cores 1,,2", "--cores 65", "--vary r3=1", "--vary r1=", "--vary r1"] {
+      expect run_command("compare a.bin b.bin {options}").exit_code == 2
+    }
+
+    write_program("bad.bin", "commit\nhalt")
+    expect run_command("compare a.bin bad.bin --vary r1=7") == CommandResult {
+      exit_code: 1,
+      stderr: "htm: bad.bin with --cores 1 --set r1=7: core 0, cycle 0, instruction 0 (commit): there's no transaction\n",
+    }
+  })
+}

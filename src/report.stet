@@ -116,7 +116,7 @@ fn words(machine: Machine) -> Text {
 }
 
 // Lines up a column of labels on the left, and the numbers after it on the right.
-fn columns(rows: [List<Text>]) -> Text {
+pub fn columns(rows: [List<Text>]) -> Text {
   unicode.format_table(rows, List.filled_by(rows[0].size, at => if at == 0 {
     unicode.Align.left
   } else {

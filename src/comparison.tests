@@ -1,0 +1,46 @@
+import ./assembler
+
+fn contender(name: Str, source: Str) -> Contender {
+  Contender { name, program: assembler.assemble(source) }
+}
+
+// The baseline takes 100 cycles for each core, and the challenger takes as many as its param says.
+fn plan_with(values: [u32], config: Config = Config {}) -> Plan {
+  Plan {
+    baseline: contender("a", "cores r2\nmul r2, r2, 100\nsub r2, r2, 3\nwork r2\nhalt"),
+    challenger: contender("b", "param r1, 1\ndiv r2, r1, r1\nsub r1, r1, 3\nwork r1\nhalt"),
+    core_counts: [1, 2, 8],
+    rows: values.map(value => some(Param { register: 1, value })),
+    config,
+  }
+}
+
+test "each cell is the baseline's cycles over the challenger's, and a tie is no win" {
+  comparison = compare(plan_with([50, 200]))
+  expect comparison.is_complete()
+  expect comparison.describe() == """
+    Speedup of b over a. A * marks where it wins.
+
+    cores        1       2        8
+    r1=50   *2.00x  *4.00x  *16.00x
+    r1=200   0.50x   1.00x   *4.00x
+
+    """
+}
+
+test "a run that reaches the limit has no speedup" {
+  comparison = compare(plan_with([50], Config { max_cycles: 500 }))
+  expect not comparison.is_complete()
+  expect comparison.describe().ends_with("r1=50  *2.00x  *4.00x  unfinished\n")
+}
+
+test "a fault names the run that it was in" {
+  expect compare(plan_with([50, 0])) fails RunFault {
+    name: "b",
+    core_count: 1,
+    param: some(Param { value: 0, .. }),
+    ..,
+  }
+}
+
+expect Times { baseline: 0, challenger: 0 }.speedup() == "-"
