@@ -42,6 +42,14 @@ pub type Core {
 }
   claim if @checkpoint is not none { @birth is not none }
 
+  // Nothing that a transaction does can touch what its abort will restore.
+  claim every method except [begin, commit, abort] { @checkpoint == old @checkpoint }
+
+  // A retry keeps its original age.
+  claim every method except [commit, give_up] {
+    if old @birth is not none { @birth == old @birth }
+  }
+
 pub fn Core.new(id: CoreId, core_count: CoreCount) -> Core { Core { id, core_count } }
 
 pub inline fn Core.value_of(self, operand: Operand) -> u32 {

@@ -11,15 +11,23 @@ pub inline fn only(core: CoreId) -> CoreSet { u64(1) << core }
 pub inline fn has(cores: CoreSet, core: CoreId) -> Bool { (cores >> core) & 1 == 1 }
 
 // Gives the cores of a set, lowest first.
-pub type Members { remaining: CoreSet }
+pub type Members { pub readonly unvisited: CoreSet }
 
-pub inline fn members(cores: CoreSet) -> Members { Members { remaining: cores } }
+pub inline fn members(cores: CoreSet) -> Members { Members { unvisited: cores } }
 
 pub Members is Iterator {
   fn next(edit self) -> CoreId? {
-    if @remaining == 0 { return none }
-    lowest = @remaining.trailing_zeros()
-    @remaining &= @remaining - 1
+    claim if result is some(core) {
+      has(old @unvisited, core) and every each in 0..64 {
+        has(@unvisited, each) == (has(old @unvisited, each) and each != core)
+      }
+    } else {
+      old @unvisited == 0 and @unvisited == 0
+    }
+
+    if @unvisited == 0 { return none }
+    lowest = @unvisited.trailing_zeros()
+    @unvisited &= @unvisited - 1
     lowest
   }
 }

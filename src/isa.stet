@@ -113,6 +113,12 @@ pub fn decode(word: u64) -> Instruction {
   instruction
 }
 
+// Every instruction that the assembler can make is read back from its bytes as itself.
+pub proof fn reads_back(instruction: Instruction) {
+  require instruction.is_tidy()
+  claim decode(instruction.encode()) == instruction
+}
+
 // Returns the instruction as assembly text, with its target as a number.
 pub fn Instruction.assembly(self) -> Text {
   shape = @op.shape

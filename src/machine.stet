@@ -64,6 +64,7 @@ pub type Machine {
   pub readonly by_cause: List<Blame>,  // This is in the order of Cause.all.
   pub readonly by_address: Map<Address, Blame> = Map(),
 }
+  claim @cores.size <= core_set.max_cores
 
 // The programs are dealt to the cores in turn.
 pub fn Machine.new(programs: [Program], core_count: CoreCount, config: Config) -> Machine {
@@ -111,6 +112,15 @@ pub fn Machine.elapsed(self) -> Int {
 
 // Carries out the instruction, unless it's one that the core can run alone.
 inline fn Machine.execute(edit self, id: CoreId, instruction: Instruction) {
+  // A transaction changes shared memory only by committing, and then with all of its writes.
+  claim if succeeds and (old @cores)[id].is_in_transaction() {
+    if instruction.op is :commit {
+      every address: Address { @memory.words[address] == (old @memory).seen_by(id, address) }
+    } else {
+      @memory.words == old @memory.words
+    }
+  }
+
   x = @cores[id].value_of(instruction.x)
   is_in_transaction = @cores[id].is_in_transaction()
   match instruction.op {
@@ -162,6 +172,31 @@ inline fn Machine.access(edit self, id: CoreId, instruction: Instruction, addres
 // Settles an access's conflicts. Either every rival is aborted and it returns true, or else the
 // core's own transaction is, and no rival is disturbed.
 inline fn Machine.contend(edit self, id: CoreId, address: Address, access: Access) -> Bool {
+  claim @memory.words == old @memory.words and @cores.size == old @cores.size
+  claim if result { @cores[id] == old @cores[id] }
+
+  // When two transactions conflict, the older survives. So a transaction's access never disturbs an
+  // older one,
+  claim if (old @cores)[id].is_in_transaction() {
+    every other, was in old @cores {
+      if was.is_older_than((old @cores)[id]) { @cores[other] == was }
+    }
+  }
+
+  // and if it fits in its table, it loses exactly when one of its rivals is older.
+  claim if (old @cores)[id].is_in_transaction() and (old @memory).can_track(id, address, access) {
+    result == not (old self).any_elder((old @memory).rivals(id, address, access), id)
+  }
+
+  // The loser is rolled back, and nobody else is.
+  claim every other, was in old @cores {
+    if (if result { has((old @memory).rivals(id, address, access), other) } else { other == id }) {
+      not @cores[other].is_in_transaction() and @cores[other].birth == was.birth
+    } else {
+      @cores[other] == was
+    }
+  }
+
   now = @cores[id].clock
   rivals = @memory.rivals(id, address, access)
   if not @cores[id].is_in_transaction() {
@@ -184,8 +219,26 @@ inline fn Machine.contend(edit self, id: CoreId, address: Address, access: Acces
   true
 }
 
+spec fn Machine.any_elder(self, rivals: CoreSet, id: CoreId) -> Bool {
+  id < @cores.size and any other in 0..@cores.size {
+    has(rivals, other) and @cores[other].is_older_than(@cores[id])
+  }
+}
+
 fn Machine.has_elder(self, rivals: CoreSet, id: CoreId) -> Bool {
+  claim result == @any_elder(rivals, id)
+
   for rival in core_set.members(rivals) {
+    invariant every other in 0..64 {
+      if has(_rest.unvisited, other) { has(rivals, other) }
+    }
+
+    invariant id >= @cores.size or every other in 0..@cores.size {
+      if has(rivals, other) and not has(_rest.unvisited, other) {
+        not @cores[other].is_older_than(@cores[id])
+      }
+    }
+
     if @cores[rival].is_older_than(@cores[id]) { return true }
   }
 
@@ -193,7 +246,29 @@ fn Machine.has_elder(self, rivals: CoreSet, id: CoreId) -> Bool {
 }
 
 fn Machine.abort_all(edit self, victims: CoreSet, cause: Cause, address: Address, now: Int) {
+  claim @memory.words == old @memory.words and @cores.size == old @cores.size
+  claim every other, was in old @cores {
+    if has(victims, other) {
+      not @cores[other].is_in_transaction() and @cores[other].birth == was.birth
+    } else {
+      @cores[other] == was
+    }
+  }
+
   for victim in core_set.members(victims) {
+    invariant @memory.words == old @memory.words and @cores.size == old @cores.size
+    invariant every other in 0..64 {
+      if has(_rest.unvisited, other) { has(victims, other) }
+    }
+
+    invariant every other, was in old @cores {
+      if has(victims, other) and not has(_rest.unvisited, other) {
+        not @cores[other].is_in_transaction() and @cores[other].birth == was.birth
+      } else {
+        @cores[other] == was
+      }
+    }
+
     @abort_at(victim, cause, address, now)
     @schedule.put(victim, @cores[victim].clock)
   }
@@ -207,6 +282,8 @@ fn Machine.abort_at(edit self, id: CoreId, cause: Cause, address: Address, now: 
 // Returns the cycles that were wasted. The detail goes above the cause's code in the cause
 // register.
 fn Machine.roll_back(edit self, id: CoreId, cause: Cause, detail: u32, now: Int) -> Int {
+  claim @memory.words == old @memory.words and @memory.pending(id).is_empty()
+
   @memory.discard(id)
   wasted = @cores[id].abort(cause.code | (detail <<% 8), now + @config.abort_cycles)
   @by_cause[Int(cause)].charge(wasted)

@@ -37,6 +37,7 @@ pub type Memory {
   lines: List<Line>,
   tables: List<Tables>,
 }
+  claim @words.size == word_count and @tables.size <= core_set.max_cores
 
 pub fn Memory.new(geometry: Geometry, core_count: CoreCount) -> Memory {
   Memory {
@@ -52,8 +53,14 @@ pub fn Memory.line_count(self) -> Size { @lines.size }
 
 pub inline fn Memory.line_of(self, address: Address) -> u16 { address >> @line_shift }
 
+// The writes that the core's transaction has made so far.
+pub spec fn Memory.pending(self, core: CoreId) -> [Write] { @tables[core].writes }
+
 // Returns the word as the core sees it, which includes its own transaction's writes.
 pub inline fn Memory.seen_by(self, core: CoreId, address: Address) -> u32 {
+  // A core never sees a value that's only in another core's table.
+  claim result == @words[address] or @pending(core).has(Write { address, value: result })
+
   @tables[core].writes.last_where(write => write.address == address)?.value else @words[address]
 }
 
@@ -80,24 +87,38 @@ pub inline fn Memory.can_track(self, core: CoreId, address: Address, access: Acc
 }
 
 pub fn Memory.track_read(edit self, core: CoreId, address: Address) {
-  require @can_track(core, address, :read), @rivals(core, address, :read) == 0
+  require @rivals(core, address, :read) == 0
+  claim @words == old @words
 
   line = @line_of(address)
   if has(@lines[line].readers, core) { return }
   @lines[line].readers |= only(core)
-  @tables[core].lines_read.push(line)
+  add_entry(edit @tables[core].lines_read, line, @geometry.read_entries)
 }
 
 // Writes to the core's table, where no other core can see it.
 pub fn Memory.track_write(edit self, core: CoreId, address: Address, value: u32) {
-  require @can_track(core, address, :write), @rivals(core, address, :write) == 0
+  require @rivals(core, address, :write) == 0
+  claim @words == old @words
+  claim every other in 0..@tables.size {
+    if other != core { @pending(other) == (old self).pending(other) }
+  }
+
+  claim every each: Address {
+    @seen_by(core, each) == if each == address { value } else { (old self).seen_by(core, each) }
+  }
 
   @lines[@line_of(address)].writers |= only(core)
   edit writes = @tables[core].writes
   match writes.find_last_where(write => write.address == address) {
     some(at) => writes[at].value = value
-    none => writes.push(Write { address, value })
+    none => add_entry(edit writes, Write { address, value }, @geometry.write_entries)
   }
+}
+
+inline fn add_entry<T>(edit entries: List<T>, take entry: T, capacity: TableSize) {
+  if entries.size >= capacity { panic("a transaction is aborted before its table overflows") }
+  entries.push(entry)
 }
 
 // Writes for a core that isn't in a transaction.
@@ -109,12 +130,21 @@ pub fn Memory.write_through(edit self, core: CoreId, address: Address, value: u3
 
 // Publishes all of the core's writes in one step, and empties its tables.
 pub fn Memory.commit(edit self, core: CoreId) {
+  // Afterward, every word is as the transaction saw it.
+  claim every address: Address { @words[address] == (old self).seen_by(core, address) }
+  claim @pending(core).is_empty()
+
   for write in @tables[core].writes { @words[write.address] = write.value }
   @discard(core)
 }
 
 // Empties the core's tables, and frees the lines that they held.
 pub fn Memory.discard(edit self, core: CoreId) {
+  claim @words == old @words and @pending(core).is_empty()
+  claim every other in 0..@tables.size {
+    if other != core { @pending(other) == (old self).pending(other) }
+  }
+
   edit tables = @tables[core]
   for line in tables.lines_read { @lines[line].readers &= ~only(core) }
   for write in tables.writes { @lines[write.address >> @line_shift].writers &= ~only(core) }
