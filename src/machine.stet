@@ -256,7 +256,6 @@ fn Machine.abort_all(edit self, victims: CoreSet, cause: Cause, address: Address
   }
 
   for victim in core_set.members(victims) {
-    invariant @memory.words == old @memory.words and @cores.size == old @cores.size
     invariant every other in 0..64 {
       if has(_rest.unvisited, other) { has(victims, other) }
     }
