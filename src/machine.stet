@@ -175,15 +175,14 @@ inline fn Machine.contend(edit self, id: CoreId, address: Address, access: Acces
   claim @memory.words == old @memory.words and @cores.size == old @cores.size
   claim if result { @cores[id] == old @cores[id] }
 
-  // When two transactions conflict, the older survives. So a transaction's access never disturbs an
-  // older one,
+  // A transaction's access never disturbs an older transaction.
   claim if (old @cores)[id].is_in_transaction() {
     every other, was in old @cores {
       if was.is_older_than((old @cores)[id]) { @cores[other] == was }
     }
   }
 
-  // and if it fits in its table, it loses exactly when one of its rivals is older.
+  // If the access fits in its table, it loses exactly when one of its rivals is older.
   claim if (old @cores)[id].is_in_transaction() and (old @memory).can_track(id, address, access) {
     result == not (old self).any_elder((old @memory).rivals(id, address, access), id)
   }
