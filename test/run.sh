@@ -22,6 +22,11 @@ expect_text() {
 printf 'HTM1\060\020\0\0\100\0\0\0\0\0\0\0\0\0\0\0' > by-hand.bin
 expect_exit 0 "$PROGRAM" list by-hand.bin
 expect_text out 'load r1, [64]'
+expect_exit 0 "$PROGRAM" run by-hand.bin --cores 2
+expect_text out '2 cores halted after 30 cycles.'
+expect_exit 0 "$PROGRAM" compare by-hand.bin by-hand.bin
+expect_text out 1.00x
+expect_exit 3 "$PROGRAM" run by-hand.bin --max-cycles 1
 
 expect_exit 2 "$PROGRAM" list missing
 expect_text err 'no such file or folder'

@@ -1,0 +1,46 @@
+#!/bin/sh
+# Runs the built program, $PROGRAM, at each of its limits.
+set -eu
+
+expect_line() { grep -qE -- "^$1\$" out || { echo "expected '$1' in: $(head -40 out)"; exit 1; }; }
+
+# The longest program, on the most cores. Its listing assembles to the same bytes.
+{ yes 'add r1, r1, 1' | head -n 65535; echo halt; } > long.s
+"$PROGRAM" asm long.s -o long.bin
+"$PROGRAM" list long.bin > listed.s
+"$PROGRAM" asm listed.s -o listed.bin
+cmp long.bin listed.bin
+"$PROGRAM" run long.bin --cores 64 > out
+expect_line '64 cores halted after 65,535 cycles.'
+
+echo halt >> long.s
+if "$PROGRAM" asm long.s -o too-long.bin 2> out; then exit 1; fi
+expect_line 'htm: long.s:65537: a program can have at most 65536 instructions'
+
+# Every core adds 1 to every word of memory, in transactions that fill the largest tables. Nothing
+# falls back on a lock, so this only ends because the oldest always survives.
+cat > sweep.s <<'END'
+next:   begin r5, next
+word:   load r2, [r1]
+        add r2, r2, 1
+        store r2, [r1]
+        add r1, r1, 1
+        and r3, r1, 63
+        jne r3, 0, word
+        commit
+        jlt r1, 65536, next
+        halt
+END
+"$PROGRAM" asm sweep.s -o sweep.bin
+"$PROGRAM" run sweep.bin --cores 64 --line-words 1 --read-entries 64 --write-entries 64 \
+  --top 65536 --dump > out
+expect_line 'commits +65,536'
+[ "$(grep -c '^\[[0-9]*\] 64$' out)" = 65536 ]
+
+# A program that never halts stops at the end of the clock, and nothing overflows.
+printf 'again: pause 0xffffffff\njump again\n' > forever.s
+"$PROGRAM" asm forever.s -o forever.bin
+code=0
+"$PROGRAM" run forever.bin --cores 64 > out 2> err || code=$?
+[ "$code" = 3 ]
+expect_line 'paused +64,000,[0-9,]+ +100.0%'
