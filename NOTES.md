@@ -21,3 +21,19 @@
 6. A transaction that outgrows a table is rolled back, and never runs on untracked.
 7. The report can be trusted: the same input gives the same numbers, each cycle is counted once, and
    each conflict or overflow is charged to one address.
+
+## Other rules that a user would notice
+- A fault ends the whole run with no report, even inside a transaction. The faults are a division by
+  zero, an address above 65,535, `begin`, `giveup` or `halt` inside a transaction, and `commit` or
+  `abort` outside one. So transactions don't nest.
+- `swap`, `xadd` and `cas` count as writes, even a `cas` that fails. In a transaction they take an
+  entry in the write table, and none in the read table.
+- An access that overflows a table, or loses to an older transaction, isn't made. It aborts nobody
+  else, and moves no line between caches.
+- An abort interrupts whatever its core is doing, even a long `work`, and leaves the caches alone.
+- A give-up is only counted if there was an aborted transaction to give up.
+- At `--max-cycles`, an instruction that has started is counted in full, and the cycles of an open
+  transaction are counted as "other". Without the option, a run stops at 10^15 cycles.
+- Addresses with equally many aborts are listed lowest first.
+- `--set` and `--vary` refuse a register that no program has a `param` for. `--vary` overrides `--set`.
+- `compare` only times the two programs. It doesn't check that they compute the same thing.

@@ -1,4 +1,137 @@
 # htm
 
 Emulates a multiprocessor with hardware transactions, to show when optimistic updates to popular
-counters beat taking a lock.
+counters beat taking a lock. It runs byte programs on 1 to 64 invented cores, and reports commits,
+wasted cycles and the addresses behind the most aborts. The same input always gives the same report.
+
+## Try it
+
+examples/ has one shopping festival written three ways: with one lock, with a lock for each item,
+and with transactions that fall back on a lock. In each, r14 is the percent of orders that go to
+four popular items.
+
+    stet build
+    tmp/main asm examples/one_lock.s -o tmp/lock.bin
+    tmp/main asm examples/transactions.s -o tmp/tx.bin
+
+    $ tmp/main compare tmp/lock.bin tmp/tx.bin --vary r14=0,50,90,99
+    Speedup of tmp/tx.bin over tmp/lock.bin. A * marks where it wins.
+
+    cores       1       2       4       8       16       32       64
+    r14=0   0.96x  *1.56x  *2.88x  *5.77x  *11.63x  *23.41x  *46.84x
+    r14=50  0.95x  *1.53x  *2.76x  *4.88x   *6.41x   *1.00x   *1.00x
+    r14=90  0.95x  *1.46x  *2.47x  *3.39x   *3.44x    0.99x    0.99x
+    r14=99  0.95x  *1.44x  *2.40x  *3.11x   *2.85x    0.98x    0.99x
+
+Transactions win by far while orders are spread out. With enough cores on the popular items, some
+orders fall back, each of those aborts everyone else, and soon nearly all are waiting for the lock.
+Against item_locks.s, their best cell in this table is 1.07x. `run` shows where the time went:
+
+    $ tmp/main run tmp/tx.bin --cores 16 --set r14=90
+    16 cores halted after 785,726 cycles.
+
+    commits   15,409
+    aborts    44,493
+    give-ups     591
+
+    time on all cores     cycles  share
+    committed          1,793,700  14.5%
+    wasted             3,303,514  26.7%
+    paused             4,354,706  35.2%
+    other              2,924,803  23.6%
+
+    cause                               aborts  share  wasted cycles
+    conflict with an older transaction  40,139  90.2%      3,059,872
+    access from outside a transaction    2,806   6.3%        158,502
+    abort instruction                    1,548   3.5%         85,140
+
+    address  aborts  share  wasted cycles
+    1040     11,545  25.9%        881,752
+    1032     10,087  22.7%        771,743
+    1024     10,008  22.5%        760,421
+    1048      8,499  19.1%        645,956
+    0         2,806   6.3%        158,502
+
+Addresses 1024 to 1048 are the popular counters, and 0 is the lock. A cycle is *committed* or
+*wasted* by how its transaction ended, and *wasted* includes the rollback. *Paused* is `pause`
+outside a transaction. An abort is charged to the address of the access that caused it, so an
+`abort` instruction has none.
+
+| Command | What it does |
+|-|-|
+| `run PROGRAM...` | Deals the programs to the cores in turn, and reports. `--per-core` and `--dump` add more |
+| `compare BASELINE CHALLENGER` | Prints the baseline's cycles over the challenger's, for each of `--cores` and `--vary` |
+| `asm SOURCE -o PROGRAM` | Turns assembly text into a byte program |
+| `list PROGRAM` | Prints a byte program as assembly text |
+
+Each takes `--help`. The exit code is 1 for a mistake in a program, 2 for a bad option or file, and
+3 if a run reached `--max-cycles`.
+
+## The machine
+
+A core has registers r0 to r15, and memory has 65,536 words. All are unsigned, have 32 bits and
+start at 0. An address names a word. An instruction takes effect in the cycle in which it starts,
+and within a cycle the lower core goes first.
+
+- **Tables.** A transaction can load from 16 lines (`--read-entries`) and write 8 words
+  (`--write-entries`). A line is 8 words (`--line-words`). Writes wait in the table until `commit`.
+- **Conflicts.** Two accesses to one line conflict if either is a write, and that's settled at the
+  second one. The older transaction survives. An access from outside a transaction always wins.
+- **Age** is the cycle of the first `begin`. After an abort, each `begin` is a retry and keeps that
+  age, until the core runs `commit` or `giveup`.
+- **An abort** drops the writes, restores the registers, puts its cause in the one that `begin`
+  named, and jumps to the handler. The cause is 1 for a conflict with an older transaction, 2 for an
+  access from outside one, 3 or 4 for a full read or write table, and 5 + 256x for `abort x`.
+- **Time.** An instruction takes 1 cycle, `begin` and `commit` 4, a rollback 20 (`--abort-cycles`)
+  and a cache miss 30 (`--miss-cycles`). A read misses unless the core has a copy of the line, and a
+  write unless it has the only one. Caches never fill, and misses don't queue behind each other, so
+  a contended line is cheaper here than on a real chip.
+
+### Instructions
+
+Below, a and b are registers, x is a register or a number, and t is a label or an instruction's
+number. Assembly text also has `label:`, `name = number` and `; comments`.
+
+| Opcode | Instruction | Effect |
+|-|-|-|
+| 00 | `halt` | Stops this core |
+| 01 | `set a, x` | a = x |
+| 02 | `param a, x` | The same, unless `--set` or `--vary` gives a value for a |
+| 03, 04 | `core a`, `cores a` | a = this core's number from 0, or how many there are |
+| 05 | `mix a, x` | a = a hash of x, for random numbers |
+| 06, 07 | `work x`, `pause x` | Takes x cycles, and at least 1. The report counts pauses apart |
+| 10 to 19 | `add sub mul div rem and or xor shl shr`, each with `a, b, x` | a = b op x. Results wrap, and shifts are by x mod 32 |
+| 20 | `jump t` | Goes to t |
+| 21 to 24 | `jeq jne jlt jge`, each with `a, x, t` | Goes to t if a is =, ≠, < or ≥ x |
+| 30, 31 | `load a, [x]`, `store a, [x]` | Reads or writes the word at x |
+| 32, 33 | `swap a, [x]`, `xadd a, [x]` | Atomically stores a or adds it. a = the old word |
+| 34 | `cas a, b, [x]` | Atomically stores b if the word equals a. a = the old word |
+| 40 | `begin a, t` | Starts a transaction, with cause register a and handler t |
+| 41, 42 | `commit`, `abort x` | Ends it |
+| 43 | `giveup` | Forgets the aborted transaction's age, as on the way to a fallback lock |
+
+A byte program is `HTM1` and then up to 65,536 instructions, of which the last is `halt` or `jump`.
+Each has 8 bytes: the opcode (in hex above, plus 80 if x is a register), 16a + b, two bytes of t and
+four of x. Numbers are little-endian, and unused fields are zero.
+
+## What's proved, and what's only tested
+
+Proved:
+- A transaction's instructions leave shared memory alone, apart from `commit`, which makes every
+  word what the transaction saw. An abort drops all of its writes. Looking up a word gives shared
+  memory's value or the core's own write, never another core's. That `load` and `store` pass the
+  right values to and from there is only tested.
+- A transaction's access never disturbs an older one. If it fits in its table, it loses exactly
+  when a transaction that it conflicts with is older, and otherwise all of those are aborted.
+  Finding those transactions, and giving out ages in order, are only tested.
+- Once a transaction has an age, only `commit` and `giveup` can change it.
+- An abort restores every register to its value at `begin`, except the one that gets the cause.
+- An instruction's bytes read back as that instruction.
+
+Checked on every access as it runs: no table grows past its size, and no write or transactional
+read goes ahead while a conflicting transaction is on record.
+
+The rest is only tested, including that no update is lost, the timing, the report's numbers and the
+assembler. For speed, cores run ahead of each other between their shared accesses. Random programs
+are run both that way and on a plain model that goes cycle by cycle (src/model.tests), and have to
+end with the same registers, memory and counts.
