@@ -182,14 +182,20 @@ inline fn Machine.contend(edit self, id: CoreId, address: Address, access: Acces
     }
   }
 
-  // If the access fits in its table, it loses exactly when one of its rivals is older.
+  // If the access fits in its table, it loses exactly when it conflicts with an older transaction.
   claim if (old @cores)[id].is_in_transaction() and (old @memory).can_track(id, address, access) {
-    result == not (old self).any_elder((old @memory).rivals(id, address, access), id)
+    result == not any other, was in old @cores {
+      (old @memory).conflicts_with(other, address, access) and was.is_older_than((old @cores)[id])
+    }
   }
+
+  // An access from outside a transaction always wins.
+  claim if not (old @cores)[id].is_in_transaction() { result }
 
   // The loser is rolled back, and nobody else is.
   claim every other, was in old @cores {
-    if (if result { has((old @memory).rivals(id, address, access), other) } else { other == id }) {
+    is_rival = other != id and (old @memory).conflicts_with(other, address, access)
+    if (if result { is_rival } else { other == id }) {
       not @cores[other].is_in_transaction() and @cores[other].birth == was.birth
     } else {
       @cores[other] == was

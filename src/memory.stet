@@ -15,6 +15,8 @@ pub type Address = u16  // An address names a 32-bit word.
 pub type LineWords = Int
   where it is 1 | 2 | 4 | 8 | 16 | 32 | 64, "has to be 1, 2, 4, 8, 16, 32 or 64"
 
+type LineShift = Int where 0 <= it <= 6
+
 pub type TableSize = Int where 1 <= it <= 64
 
 pub data Geometry {
@@ -30,14 +32,33 @@ pub data Write { address: Address, value: u32 }
 data Tables { lines_read: List<u16> = [], writes: List<Write> = [] }
 data Line { readers: CoreSet = 0, writers: CoreSet = 0 }
 
+spec fn writes_to(writes: [Write], line: Int, line_shift: LineShift) -> Bool {
+  any write in writes { write.address >> line_shift == line }
+}
+
 pub type Memory {
   geometry: Geometry,
-  line_shift: Int,
+  line_shift: LineShift,
   pub readonly words: List<u32>,
   lines: List<Line>,
   tables: List<Tables>,
 }
   claim @words.size == word_count and @tables.size <= core_set.max_cores
+  claim 1 << @line_shift == @geometry.line_words and @lines.size == word_count >> @line_shift
+
+  // Each line's readers and writers are just the cores that have it in their tables.
+  claim every at, line in @lines {
+    every core in 0..core_set.max_cores {
+      has(line.readers, core) == (core < @tables.size and @tables[core].lines_read.has(u16(at)))
+    }
+  }
+
+  claim every at, line in @lines {
+    every core in 0..core_set.max_cores {
+      has(line.writers, core)
+        == (core < @tables.size and writes_to(@tables[core].writes, at, @line_shift))
+    }
+  }
 
 pub fn Memory.new(geometry: Geometry, core_count: CoreCount) -> Memory {
   Memory {
@@ -51,10 +72,29 @@ pub fn Memory.new(geometry: Geometry, core_count: CoreCount) -> Memory {
 
 pub fn Memory.line_count(self) -> Size { @lines.size }
 
-pub inline fn Memory.line_of(self, address: Address) -> u16 { address >> @line_shift }
+pub inline fn Memory.line_of(self, address: Address) -> u16 {
+  claim result == address / @geometry.line_words
+
+  address >> @line_shift
+}
 
 // The writes that the core's transaction has made so far.
 pub spec fn Memory.pending(self, core: CoreId) -> [Write] { @tables[core].writes }
+
+// Whether the core's read table has the address's line.
+pub spec fn Memory.has_read(self, core: CoreId, address: Address) -> Bool {
+  core < @tables.size and @tables[core].lines_read.has(address >> @line_shift)
+}
+
+// Whether the core's write table has a word of the address's line.
+pub spec fn Memory.has_written(self, core: CoreId, address: Address) -> Bool {
+  core < @tables.size and writes_to(@tables[core].writes, address >> @line_shift, @line_shift)
+}
+
+// Whether the access conflicts with the core's transaction, going by that core's own tables.
+pub spec fn Memory.conflicts_with(self, core: CoreId, address: Address, access: Access) -> Bool {
+  @has_written(core, address) or (access is :write and @has_read(core, address))
+}
 
 // Returns the word as the core sees it, which includes its own transaction's writes.
 pub inline fn Memory.seen_by(self, core: CoreId, address: Address) -> u32 {
@@ -66,6 +106,10 @@ pub inline fn Memory.seen_by(self, core: CoreId, address: Address) -> u32 {
 
 // Returns the other cores whose transactions the access would conflict with.
 pub inline fn Memory.rivals(self, core: CoreId, address: Address, access: Access) -> CoreSet {
+  claim every other in 0..core_set.max_cores {
+    has(result, other) == (other != core and @conflicts_with(other, address, access))
+  }
+
   line = @lines[@line_of(address)]
   holders = match access {
     :read => line.writers
@@ -145,9 +189,37 @@ pub fn Memory.discard(edit self, core: CoreId) {
     if other != core { @pending(other) == (old self).pending(other) }
   }
 
-  edit tables = @tables[core]
-  for line in tables.lines_read { @lines[line].readers &= ~only(core) }
-  for write in tables.writes { @lines[write.address >> @line_shift].writers &= ~only(core) }
-  tables.lines_read.clear()
-  tables.writes.clear()
+  for done, line in @tables[core].lines_read {
+    invariant @lines.size == old @lines.size
+    invariant every at, was in old @lines {
+      @lines[at].writers == was.writers
+        and @lines[at].readers
+          == if @tables[core].lines_read[..done].has(u16(at)) {
+            was.readers & ~only(core)
+          } else {
+            was.readers
+          }
+    }
+
+    @lines[line].readers &= ~only(core)
+  }
+
+  spec unread = @lines
+  for done, write in @tables[core].writes {
+    invariant @lines.size == unread.size
+    invariant every at, was in unread {
+      @lines[at].readers == was.readers
+        and @lines[at].writers
+          == if writes_to(@tables[core].writes[..done], at, @line_shift) {
+            was.writers & ~only(core)
+          } else {
+            was.writers
+          }
+    }
+
+    @lines[write.address >> @line_shift].writers &= ~only(core)
+  }
+
+  @tables[core].lines_read.clear()
+  @tables[core].writes.clear()
 }
