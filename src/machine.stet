@@ -183,10 +183,16 @@ inline fn Machine.contend(edit self, id: CoreId, address: Address, access: Acces
   }
 
   // If the access fits in its table, it loses exactly when it conflicts with an older transaction.
-  claim if (old @cores)[id].is_in_transaction() and (old @memory).can_track(id, address, access) {
+  claim if (old @cores)[id].is_in_transaction()
+      and not (old @memory).overflows(id, address, access) {
     result == not any other, was in old @cores {
       (old @memory).conflicts_with(other, address, access) and was.is_older_than((old @cores)[id])
     }
+  }
+
+  // A transaction that outgrows a table is rolled back.
+  claim if (old @cores)[id].is_in_transaction() and (old @memory).overflows(id, address, access) {
+    not result
   }
 
   // An access from outside a transaction always wins.

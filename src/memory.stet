@@ -37,7 +37,7 @@ spec fn writes_to(writes: [Write], line: Int, line_shift: LineShift) -> Bool {
 }
 
 pub type Memory {
-  geometry: Geometry,
+  pub readonly geometry: Geometry,
   line_shift: LineShift,
   pub readonly words: List<u32>,
   lines: List<Line>,
@@ -60,7 +60,27 @@ pub type Memory {
     }
   }
 
+  // No table outgrows its size, or spends two entries on one line or word.
+  claim every tables in @tables {
+    tables.lines_read.size <= @geometry.read_entries
+      and tables.writes.size <= @geometry.write_entries
+  }
+
+  claim every tables in @tables {
+    every j in 0..tables.lines_read.size {
+      every i in 0..j { tables.lines_read[i] != tables.lines_read[j] }
+    }
+  }
+
+  claim every tables in @tables {
+    every j in 0..tables.writes.size {
+      every i in 0..j { tables.writes[i].address != tables.writes[j].address }
+    }
+  }
+
 pub fn Memory.new(geometry: Geometry, core_count: CoreCount) -> Memory {
+  claim result.geometry == geometry
+
   Memory {
     geometry,
     line_shift: geometry.line_words.trailing_zeros(),
@@ -119,8 +139,20 @@ pub inline fn Memory.rivals(self, core: CoreId, address: Address, access: Access
   holders & ~only(core)
 }
 
+// Whether the access needs a new entry in a table that's full.
+pub spec fn Memory.overflows(self, core: CoreId, address: Address, access: Access) -> Bool {
+  core < @tables.size and match access {
+    :read =>
+      @tables[core].lines_read.size == @geometry.read_entries and not @has_read(core, address)
+    :write => @pending(core).size == @geometry.write_entries
+      and every write in @pending(core) { write.address != address }
+  }
+}
+
 // Returns whether the core's table has an entry for the access, or room for one.
 pub inline fn Memory.can_track(self, core: CoreId, address: Address, access: Access) -> Bool {
+  claim result == not @overflows(core, address, access)
+
   tables = @tables[core]
   match access {
     :read => tables.lines_read.size < @geometry.read_entries
@@ -132,7 +164,11 @@ pub inline fn Memory.can_track(self, core: CoreId, address: Address, access: Acc
 
 pub fn Memory.track_read(edit self, core: CoreId, address: Address) {
   require @rivals(core, address, :read) == 0
-  claim @words == old @words
+  claim @words == old @words and @pending(core) == (old self).pending(core)
+  claim every each: Address {
+    @has_read(core, each)
+      == ((old self).has_read(core, each) or @line_of(each) == @line_of(address))
+  }
 
   line = @line_of(address)
   if has(@lines[line].readers, core) { return }
@@ -146,6 +182,11 @@ pub fn Memory.track_write(edit self, core: CoreId, address: Address, value: u32)
   claim @words == old @words
   claim every other in 0..@tables.size {
     if other != core { @pending(other) == (old self).pending(other) }
+  }
+
+  claim every each: Address {
+    @has_written(core, each)
+      == ((old self).has_written(core, each) or @line_of(each) == @line_of(address))
   }
 
   claim every each: Address {
