@@ -64,7 +64,10 @@ pub type Machine {
   pub readonly by_cause: List<Blame>,  // This is in the order of Cause.all.
   pub readonly by_address: Map<Address, Blame> = Map(),
 }
-  claim @cores.size <= core_set.max_cores
+  claim @cores.size <= core_set.max_cores and @memory.core_count() == @cores.size
+
+  // A transaction leaves nothing in its tables, however it ends.
+  claim every id, each in @cores { each.is_in_transaction() or @memory.is_idle(id) }
 
 // The programs are dealt to the cores in turn.
 pub fn Machine.new(programs: [Program], core_count: CoreCount, config: Config) -> Machine {
@@ -121,6 +124,16 @@ inline fn Machine.execute(edit self, id: CoreId, instruction: Instruction) {
     }
   }
 
+  // No update is lost. For as long as a transaction is open, a line stays in its tables, and no
+  // word of that line changes in shared memory.
+  claim every other, each in @cores {
+    every address: Address {
+      if each.is_in_transaction() and (old @memory).holds(other, address) {
+        @memory.holds(other, address) and @memory.words[address] == old @memory.words[address]
+      }
+    }
+  }
+
   x = @cores[id].value_of(instruction.x)
   is_in_transaction = @cores[id].is_in_transaction()
   match instruction.op {
@@ -145,6 +158,9 @@ inline fn Machine.execute(edit self, id: CoreId, instruction: Instruction) {
 }
 
 inline fn Machine.access(edit self, id: CoreId, instruction: Instruction, address: Address) {
+  // A transaction never runs on untracked.
+  claim if @cores[id].is_in_transaction() { @memory.holds(id, address) }
+
   access: Access = if instruction.op is :load { :read } else { :write }
   if not @contend(id, address, access) { return }
 
@@ -204,7 +220,7 @@ inline fn Machine.contend(edit self, id: CoreId, address: Address, access: Acces
     if (if result { is_rival } else { other == id }) {
       not @cores[other].is_in_transaction() and @cores[other].birth == was.birth
     } else {
-      @cores[other] == was
+      @cores[other] == was and @memory.has_same_tables(old @memory, other)
     }
   }
 
@@ -262,7 +278,7 @@ fn Machine.abort_all(edit self, victims: CoreSet, cause: Cause, address: Address
     if has(victims, other) {
       not @cores[other].is_in_transaction() and @cores[other].birth == was.birth
     } else {
-      @cores[other] == was
+      @cores[other] == was and @memory.has_same_tables(old @memory, other)
     }
   }
 
@@ -275,7 +291,7 @@ fn Machine.abort_all(edit self, victims: CoreSet, cause: Cause, address: Address
       if has(victims, other) and not has(_rest.unvisited, other) {
         not @cores[other].is_in_transaction() and @cores[other].birth == was.birth
       } else {
-        @cores[other] == was
+        @cores[other] == was and @memory.has_same_tables(old @memory, other)
       }
     }
 
@@ -285,6 +301,12 @@ fn Machine.abort_all(edit self, victims: CoreSet, cause: Cause, address: Address
 }
 
 fn Machine.abort_at(edit self, id: CoreId, cause: Cause, address: Address, now: Int) {
+  claim @memory.words == old @memory.words and @cores.size == old @cores.size
+  claim not @cores[id].is_in_transaction() and @cores[id].birth == old @cores[id].birth
+  claim every other, was in old @cores {
+    other == id or (@cores[other] == was and @memory.has_same_tables(old @memory, other))
+  }
+
   wasted = @roll_back(id, cause, 0, now)
   @by_address.get_or_insert(address, Blame {}).charge(wasted)
 }
@@ -292,7 +314,7 @@ fn Machine.abort_at(edit self, id: CoreId, cause: Cause, address: Address, now: 
 // Returns the cycles that were wasted. The detail goes above the cause's code in the cause
 // register.
 fn Machine.roll_back(edit self, id: CoreId, cause: Cause, detail: u32, now: Int) -> Int {
-  claim @memory.words == old @memory.words and @memory.pending(id).is_empty()
+  claim @memory.words == old @memory.words and @memory.is_idle(id)
 
   @memory.discard(id)
   wasted = @cores[id].abort(cause.code | (detail <<% 8), now + @config.abort_cycles)

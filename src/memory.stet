@@ -60,6 +60,17 @@ pub type Memory {
     }
   }
 
+  // A line that one core has written is in no other core's tables.
+  claim every line in @lines {
+    every writer in 0..@tables.size {
+      every other in 0..@tables.size {
+        if has(line.writers, writer) and other != writer {
+          not has(line.writers, other) and not has(line.readers, other)
+        }
+      }
+    }
+  }
+
   // No table outgrows its size, or spends two entries on one line or word.
   claim every tables in @tables {
     tables.lines_read.size <= @geometry.read_entries
@@ -79,7 +90,8 @@ pub type Memory {
   }
 
 pub fn Memory.new(geometry: Geometry, core_count: CoreCount) -> Memory {
-  claim result.geometry == geometry
+  claim result.geometry == geometry and result.core_count() == core_count
+  claim every core in 0..core_count { result.is_idle(core) }
 
   Memory {
     geometry,
@@ -98,6 +110,21 @@ pub inline fn Memory.line_of(self, address: Address) -> u16 {
   address >> @line_shift
 }
 
+pub spec fn Memory.core_count(self) -> Int { @tables.size }
+
+// Whether both of the core's tables are empty.
+pub spec fn Memory.is_idle(self, core: Int) -> Bool {
+  0 <= core < @tables.size
+    and @tables[core].lines_read.is_empty()
+    and @tables[core].writes.is_empty()
+}
+
+pub spec fn Memory.has_same_tables(self, was: Memory, core: Int) -> Bool {
+  0 <= core < @tables.size == was.tables.size
+    and @line_shift == was.line_shift
+    and @tables[core] == was.tables[core]
+}
+
 // The writes that the core's transaction has made so far.
 pub spec fn Memory.pending(self, core: CoreId) -> [Write] { @tables[core].writes }
 
@@ -109,6 +136,10 @@ pub spec fn Memory.has_read(self, core: CoreId, address: Address) -> Bool {
 // Whether the core's write table has a word of the address's line.
 pub spec fn Memory.has_written(self, core: CoreId, address: Address) -> Bool {
   core < @tables.size and writes_to(@tables[core].writes, address >> @line_shift, @line_shift)
+}
+
+pub spec fn Memory.holds(self, core: CoreId, address: Address) -> Bool {
+  @has_read(core, address) or @has_written(core, address)
 }
 
 // Whether the access conflicts with the core's transaction, going by that core's own tables.
@@ -165,6 +196,7 @@ pub inline fn Memory.can_track(self, core: CoreId, address: Address, access: Acc
 pub fn Memory.track_read(edit self, core: CoreId, address: Address) {
   require @rivals(core, address, :read) == 0
   claim @words == old @words and @pending(core) == (old self).pending(core)
+  claim every other in 0..@tables.size { other == core or @has_same_tables(old self, other) }
   claim every each: Address {
     @has_read(core, each)
       == ((old self).has_read(core, each) or @line_of(each) == @line_of(address))
@@ -180,9 +212,7 @@ pub fn Memory.track_read(edit self, core: CoreId, address: Address) {
 pub fn Memory.track_write(edit self, core: CoreId, address: Address, value: u32) {
   require @rivals(core, address, :write) == 0
   claim @words == old @words
-  claim every other in 0..@tables.size {
-    if other != core { @pending(other) == (old self).pending(other) }
-  }
+  claim every other in 0..@tables.size { other == core or @has_same_tables(old self, other) }
 
   claim every each: Address {
     @has_written(core, each)
@@ -217,7 +247,15 @@ pub fn Memory.write_through(edit self, core: CoreId, address: Address, value: u3
 pub fn Memory.commit(edit self, core: CoreId) {
   // Afterward, every word is as the transaction saw it.
   claim every address: Address { @words[address] == (old self).seen_by(core, address) }
-  claim @pending(core).is_empty()
+  claim @is_idle(core)
+  claim every other in 0..@tables.size { other == core or @has_same_tables(old self, other) }
+
+  // It changes no word that another transaction has read or written.
+  claim every other in 0..@tables.size {
+    every address: Address {
+      if other != core and @holds(other, address) { @words[address] == old @words[address] }
+    }
+  }
 
   for write in @tables[core].writes { @words[write.address] = write.value }
   @discard(core)
@@ -225,10 +263,8 @@ pub fn Memory.commit(edit self, core: CoreId) {
 
 // Empties the core's tables, and frees the lines that they held.
 pub fn Memory.discard(edit self, core: CoreId) {
-  claim @words == old @words and @pending(core).is_empty()
-  claim every other in 0..@tables.size {
-    if other != core { @pending(other) == (old self).pending(other) }
-  }
+  claim @words == old @words and @is_idle(core)
+  claim every other in 0..@tables.size { other == core or @has_same_tables(old self, other) }
 
   for done, line in @tables[core].lines_read {
     invariant @lines.size == old @lines.size
