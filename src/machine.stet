@@ -134,6 +134,14 @@ inline fn Machine.execute(edit self, id: CoreId, instruction: Instruction) {
     }
   }
 
+  // An access that doesn't abort its own core does what README.md says.
+  claim if succeeds
+      and instruction.op is :load | :store | :swap | :xadd | :cas
+      and @cores[id].is_in_transaction() == (old @cores)[id].is_in_transaction() {
+    Address.of((old @cores)[id].value_of(instruction.x)) is some(address)
+      and @has_accessed(old self, id, instruction, address)
+  }
+
   x = @cores[id].value_of(instruction.x)
   is_in_transaction = @cores[id].is_in_transaction()
   match instruction.op {
@@ -157,9 +165,55 @@ inline fn Machine.execute(edit self, id: CoreId, instruction: Instruction) {
   }
 }
 
+// Whether the core has gone from `was` to here by making this access.
+spec fn Machine.has_accessed(
+  self,
+  was: Machine,
+  id: CoreId,
+  instruction: Instruction,
+  address: Address,
+) -> Bool {
+  if id >= @cores.size or id >= was.cores.size { return false }
+  (before, after) = (was.cores[id], @cores[id])
+  (a, b) = (before.registers[instruction.a], before.registers[instruction.b])
+  found = was.memory.seen_by(id, address)
+  left = match instruction.op {
+    :store | :swap => Int(a)
+    :xadd => (Int(found) + a) % (1 << 32)
+    :cas if found == a => Int(b)
+    else => Int(found)
+  }
+
+  has_right_registers = every r in 0..isa.register_count {
+    after.registers[r]
+      == if r == instruction.a and instruction.op is not :store {
+        found
+      } else {
+        before.registers[r]
+      }
+  }
+
+  has_right_words = every each: Address {
+    @memory.seen_by(id, each) == if each == address { left } else { was.memory.seen_by(id, each) }
+  }
+
+  // A transaction never runs on untracked, and a plain access has no table to hide a write in.
+  is_tracked = if not before.is_in_transaction() {
+    @memory.is_idle(id)
+  } else if instruction.op is :load {
+    @memory.has_read(id, address)
+  } else {
+    @memory.has_written(id, address)
+  }
+
+  has_right_registers and has_right_words and is_tracked and after.pc == before.pc + 1
+}
+
 inline fn Machine.access(edit self, id: CoreId, instruction: Instruction, address: Address) {
-  // A transaction never runs on untracked.
-  claim if @cores[id].is_in_transaction() { @memory.holds(id, address) }
+  proved require instruction.op is :load | :store | :swap | :xadd | :cas
+  claim if @cores[id].is_in_transaction() == (old @cores)[id].is_in_transaction() {
+    @has_accessed(old self, id, instruction, address)
+  }
 
   access: Access = if instruction.op is :load { :read } else { :write }
   if not @contend(id, address, access) { return }
@@ -189,7 +243,9 @@ inline fn Machine.access(edit self, id: CoreId, instruction: Instruction, addres
 // core's own transaction is, and no rival is disturbed.
 inline fn Machine.contend(edit self, id: CoreId, address: Address, access: Access) -> Bool {
   claim @memory.words == old @memory.words and @cores.size == old @cores.size
-  claim if result { @cores[id] == old @cores[id] }
+  claim if result {
+    @cores[id] == old @cores[id] and @memory.has_same_tables(old @memory, id)
+  }
 
   // A transaction's access never disturbs an older transaction.
   claim if (old @cores)[id].is_in_transaction() {

@@ -152,6 +152,11 @@ pub inline fn Memory.seen_by(self, core: CoreId, address: Address) -> u32 {
   // A core never sees a value that's only in another core's table.
   claim result == @words[address] or @pending(core).has(Write { address, value: result })
 
+  // It always sees its own write.
+  claim every write in @pending(core) {
+    if write.address == address { result == write.value }
+  }
+
   @tables[core].writes.last_where(write => write.address == address)?.value else @words[address]
 }
 
