@@ -14,7 +14,7 @@ pub table Cause  | code: u32 | description: Str {
   explicit       | 5         | "abort instruction"
 }
 
-// A transaction's place in the order of first attempts. Of two, the lower is the older.
+// The cycle in which a transaction's first attempt began.
 pub type Birth = Int
 
 // What `begin` saves for an abort.
@@ -31,7 +31,7 @@ pub data Tally {
 }
 
 pub type Core {
-  id: CoreId,
+  pub readonly id: CoreId,
   core_count: CoreCount,
   pub readonly registers: Registers = [0; isa.register_count],
   pub readonly pc: Size = 0,
@@ -41,6 +41,7 @@ pub type Core {
   pub readonly tally: Tally = Tally {},
 }
   claim if @checkpoint is not none { @birth is not none }
+  claim every method { @id == old @id }
 
   // Nothing that a transaction does can touch what its abort will restore.
   claim every method except [begin, commit, abort] { @checkpoint == old @checkpoint }
@@ -69,21 +70,27 @@ pub fn Core.advance(edit self, cycles: Int) {
 
 pub inline fn Core.is_in_transaction(self) -> Bool { @checkpoint is not none }
 
+// Within a cycle the lower core goes first, so that settles a tie.
 pub inline fn Core.is_older_than(self, other: Core) -> Bool {
-  @birth is some(mine) and other.birth is some(theirs) and mine < theirs
+  // The transaction that first began earlier is the older.
+  claim if @birth is some(mine) and other.birth is some(theirs) {
+    result == if mine == theirs { @id < other.id } else { mine < theirs }
+  }
+
+  @birth is some(mine) and other.birth is some(theirs) and (mine, @id) < (theirs, other.id)
 }
 
-// Starts a transaction. It's born at `fresh`, unless it's a retry.
-pub fn Core.begin(edit self, cause_register: Register, handler: u16, fresh: Birth, cycles: Int) {
+// Starts a transaction. It's born in this cycle, unless it's a retry.
+pub fn Core.begin(edit self, cause_register: Register, handler: u16, cycles: Int) {
   require not @is_in_transaction()
   claim @checkpoint is some(saved)
     and saved.registers == old @registers
     and saved.cause_register == cause_register
     and saved.handler == handler
-  claim @birth == (old @birth else fresh)
+  claim @birth == (old @birth else old @clock)
 
   @checkpoint = Checkpoint { registers: @registers, cause_register, handler, began_at: @clock }
-  if @birth is none { @birth = fresh }
+  if @birth is none { @birth = @clock }
   @advance(cycles)
 }
 
@@ -126,6 +133,7 @@ pub fn Core.abort(edit self, cause: u32, resumes_at: Int) -> Int {
 // Forgets the aborted transaction, if there is one, so that the next `begin` isn't a retry.
 pub fn Core.give_up(edit self) {
   require not @is_in_transaction()
+  claim @birth is none
 
   if @birth is not none { @tally.give_ups += 1 }
   @birth = none

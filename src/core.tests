@@ -60,7 +60,7 @@ test "an abort restores every register except its cause's" (
 ) {
   var core = Core.new(0, 1)
   for r, value in before { core.set(u8(r), value) }
-  core.begin(cause_register, 7, 0, 5)
+  core.begin(cause_register, 7, 5)
   for r, value in during { core.set(u8(r), value) }
   _ = core.abort(3, 30)
 
@@ -71,29 +71,31 @@ test "an abort restores every register except its cause's" (
 
 test "a retry keeps its age until the core commits or gives up" {
   var core = Core.new(0, 1)
-  core.begin(0, 0, 10, 5)
+  core.advance(10)
+  core.begin(0, 0, 5)
   _ = core.abort(1, 30)
-  core.begin(0, 0, 11, 5)
+  core.begin(0, 0, 5)
   expect core.birth == 10
 
-  if each(true, false) {
+  commits = each(true, false)
+  if commits {
     core.commit(5)
   } else {
     _ = core.abort(1, 60)
     core.give_up()
   }
 
-  core.begin(0, 0, 12, 5)
-  expect core.birth == 12
+  core.begin(0, 0, 5)
+  expect core.birth == if commits { 40 } else { 61 }
 }
 
 test "a pause in a transaction is counted with the transaction" {
   code = assembler.assemble("begin r0, 0\npause 100\ncommit\nhalt").code
   var core = Core.new(0, 1)
   core.give_up()  // With nothing to give up, this isn't counted.
-  core.begin(0, 0, 0, 5)
+  core.begin(0, 0, 5)
   expect core.abort(1, 31) == 30
-  core.begin(0, 0, 1, 5)
+  core.begin(0, 0, 5)
   core.run_alone(code, 1000)
   core.commit(5)
   expect core.tally == Tally { commits: 1, aborts: 1, committed_cycles: 110, wasted_cycles: 30 }

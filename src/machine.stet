@@ -60,11 +60,20 @@ pub type Machine {
   pub readonly memory: Memory,
   caches: Caches,
   schedule: Schedule,
-  next_birth: core.Birth = 0,
   pub readonly by_cause: List<Blame>,  // This is in the order of Cause.all.
   pub readonly by_address: Map<Address, Blame> = Map(),
 }
   claim @cores.size <= core_set.max_cores and @memory.core_count() == @cores.size
+  claim every id, each in @cores { each.id == id }
+
+  // No two transactions share an age: of any two, exactly one is the older.
+  claim every j, second in @cores {
+    every first in @cores[..j] {
+      if first.is_in_transaction() and second.is_in_transaction() {
+        first.is_older_than(second) != second.is_older_than(first)
+      }
+    }
+  }
 
   // A transaction leaves nothing in its tables, however it ends.
   claim every id, each in @cores { each.is_in_transaction() or @memory.is_idle(id) }
@@ -134,6 +143,17 @@ inline fn Machine.execute(edit self, id: CoreId, instruction: Instruction) {
     }
   }
 
+  // An age is the cycle of the first `begin`. Only that core's `commit` or `giveup` ends it.
+  claim if succeeds {
+    every other, was in old @cores {
+      @cores[other].birth == match instruction.op {
+        :begin if other == id => some(was.birth else was.clock)
+        :commit | :giveup if other == id => none
+        else => was.birth
+      }
+    }
+  }
+
   // An access that doesn't abort its own core does what README.md says.
   claim if succeeds
       and instruction.op is :load | :store | :swap | :xadd | :cas
@@ -151,10 +171,7 @@ inline fn Machine.execute(edit self, id: CoreId, instruction: Instruction) {
     :halt | :begin | :giveup if is_in_transaction => fail Mistake.in_transaction
     :commit | :abort if not is_in_transaction => fail Mistake.no_transaction
     :div | :rem if x == 0 => fail Mistake.division_by_zero
-    :begin => {
-      @cores[id].begin(instruction.a, instruction.target, @next_birth, begin_cycles)
-      @next_birth += 1
-    }
+    :begin => @cores[id].begin(instruction.a, instruction.target, begin_cycles)
     :commit => {
       @memory.commit(id)
       @cores[id].commit(commit_cycles)
