@@ -106,16 +106,22 @@ pub fn Core.commit(edit self, cycles: Int) {
   @tally.committed_cycles += @clock - began_at
 }
 
+// Whether this is `was` after an abort: at its handler, with every register as it was at `begin`
+// except the one that reports the cause.
+pub spec fn Core.is_rollback_of(self, was: Core, cause: Int) -> Bool {
+  was.checkpoint is some(saved)
+    and @checkpoint is none
+    and @pc == saved.handler
+    and every r in 0..isa.register_count {
+      @registers[r] == if r == saved.cause_register { cause } else { Int(saved.registers[r]) }
+    }
+}
+
 // Rolls the transaction back, and returns the cycles that it wasted. The handler starts in the
 // cycle `resumes_at`, even if the core had run further ahead than that.
 pub fn Core.abort(edit self, cause: u32, resumes_at: Int) -> Int {
   // An abort restores every register except the one that reports its cause.
-  claim old @checkpoint is some(saved)
-    and @pc == saved.handler
-    and every r in 0..isa.register_count {
-      @registers[r] == if r == saved.cause_register { cause } else { saved.registers[r] }
-    }
-
+  claim @is_rollback_of(old self, cause)
   claim not @is_in_transaction() and @birth == old @birth
 
   saved = @checkpoint else panic("only a transaction can abort")

@@ -4,6 +4,8 @@
 // Only the instructions that other cores can observe are really run in that order. Between those, a
 // core runs ahead by itself. If it's then aborted at an earlier cycle, the rollback undoes all that
 // it did too soon, so the result is the same as going cycle by cycle.
+part machine_rules
+
 import ./caches { Caches }
 import ./core { Cause, Core }
 import ./core_set { CoreCount, CoreId, CoreSet, has }
@@ -162,6 +164,48 @@ inline fn Machine.execute(edit self, id: CoreId, instruction: Instruction) {
       and @has_accessed(old self, id, instruction, address)
   }
 
+  // It aborts just the transactions that the rules say, and each gets its registers back.
+  claim if succeeds {
+    every other, was in old @cores {
+      match (old self).abort_code(id, instruction, other) {
+        some(code) => @cores[other].is_rollback_of(was, code)
+        none if other != id => @cores[other] == was and @memory.has_same_tables(old @memory, other)
+        none => instruction.op is :begin | :commit or @cores[other].checkpoint == was.checkpoint
+      }
+    }
+  }
+
+  // A transaction's instruction never disturbs an older transaction.
+  claim every other, was in old @cores {
+    if (old @cores)[id].is_in_transaction() and was.is_older_than((old @cores)[id]) {
+      @cores[other] == was
+    }
+  }
+
+  // `begin` saves what an abort restores, and `commit` ends the transaction.
+  claim if succeeds and instruction.op is :begin {
+    @cores[id].checkpoint is some(saved)
+      and saved.registers == (old @cores)[id].registers
+      and saved.cause_register == instruction.a
+      and saved.handler == instruction.target
+  }
+
+  claim if succeeds and instruction.op is :commit { not @cores[id].is_in_transaction() }
+
+  // No other instruction touches memory or a table.
+  claim if instruction.op is not (:load | :store | :swap | :xadd | :cas | :commit | :abort) {
+    @memory == old @memory
+  }
+
+  // It fails for the faults that NOTES.md lists, and for nothing else.
+  claim fails == match instruction.op {
+    :load | :store | :swap | :xadd | :cas => (old @cores)[id].value_of(instruction.x) > 65_535
+    :div | :rem => (old @cores)[id].value_of(instruction.x) == 0
+    :begin | :giveup | :halt => (old @cores)[id].is_in_transaction()
+    :commit | :abort => not (old @cores)[id].is_in_transaction()
+    else => false
+  }
+
   x = @cores[id].value_of(instruction.x)
   is_in_transaction = @cores[id].is_in_transaction()
   match instruction.op {
@@ -180,50 +224,6 @@ inline fn Machine.execute(edit self, id: CoreId, instruction: Instruction) {
     :giveup => @cores[id].give_up()
     else => {}
   }
-}
-
-// Whether the core has gone from `was` to here by making this access.
-spec fn Machine.has_accessed(
-  self,
-  was: Machine,
-  id: CoreId,
-  instruction: Instruction,
-  address: Address,
-) -> Bool {
-  if id >= @cores.size or id >= was.cores.size { return false }
-  (before, after) = (was.cores[id], @cores[id])
-  (a, b) = (before.registers[instruction.a], before.registers[instruction.b])
-  found = was.memory.seen_by(id, address)
-  left = match instruction.op {
-    :store | :swap => Int(a)
-    :xadd => (Int(found) + a) % (1 << 32)
-    :cas if found == a => Int(b)
-    else => Int(found)
-  }
-
-  has_right_registers = every r in 0..isa.register_count {
-    after.registers[r]
-      == if r == instruction.a and instruction.op is not :store {
-        found
-      } else {
-        before.registers[r]
-      }
-  }
-
-  has_right_words = every each: Address {
-    @memory.seen_by(id, each) == if each == address { left } else { was.memory.seen_by(id, each) }
-  }
-
-  // A transaction never runs on untracked, and a plain access has no table to hide a write in.
-  is_tracked = if not before.is_in_transaction() {
-    @memory.is_idle(id)
-  } else if instruction.op is :load {
-    @memory.has_read(id, address)
-  } else {
-    @memory.has_written(id, address)
-  }
-
-  has_right_registers and has_right_words and is_tracked and after.pc == before.pc + 1
 }
 
 inline fn Machine.access(edit self, id: CoreId, instruction: Instruction, address: Address) {
@@ -297,6 +297,13 @@ inline fn Machine.contend(edit self, id: CoreId, address: Address, access: Acces
     }
   }
 
+  // The loser's registers are restored, and it's told why.
+  claim every other, was in old @cores {
+    if (old self).access_code(id, address, access, other) is some(code) {
+      @cores[other].is_rollback_of(was, code)
+    }
+  }
+
   now = @cores[id].clock
   rivals = @memory.rivals(id, address, access)
   if not @cores[id].is_in_transaction() {
@@ -349,7 +356,7 @@ fn Machine.abort_all(edit self, victims: CoreSet, cause: Cause, address: Address
   claim @memory.words == old @memory.words and @cores.size == old @cores.size
   claim every other, was in old @cores {
     if has(victims, other) {
-      not @cores[other].is_in_transaction() and @cores[other].birth == was.birth
+      @cores[other].is_rollback_of(was, cause.code) and @cores[other].birth == was.birth
     } else {
       @cores[other] == was and @memory.has_same_tables(old @memory, other)
     }
@@ -362,7 +369,7 @@ fn Machine.abort_all(edit self, victims: CoreSet, cause: Cause, address: Address
 
     invariant every other, was in old @cores {
       if has(victims, other) and not has(_rest.unvisited, other) {
-        not @cores[other].is_in_transaction() and @cores[other].birth == was.birth
+        @cores[other].is_rollback_of(was, cause.code) and @cores[other].birth == was.birth
       } else {
         @cores[other] == was and @memory.has_same_tables(old @memory, other)
       }
@@ -375,7 +382,8 @@ fn Machine.abort_all(edit self, victims: CoreSet, cause: Cause, address: Address
 
 fn Machine.abort_at(edit self, id: CoreId, cause: Cause, address: Address, now: Int) {
   claim @memory.words == old @memory.words and @cores.size == old @cores.size
-  claim not @cores[id].is_in_transaction() and @cores[id].birth == old @cores[id].birth
+  claim @cores[id].is_rollback_of(old @cores[id], cause.code)
+    and @cores[id].birth == old @cores[id].birth
   claim every other, was in old @cores {
     other == id or (@cores[other] == was and @memory.has_same_tables(old @memory, other))
   }

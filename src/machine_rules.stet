@@ -1,0 +1,82 @@
+// The rules that the claims in machine.stet hold the machine to. They're written from README.md and
+// go by the cores' own tables. None of this is built, and the machine's code mustn't share it.
+part of machine
+
+// What goes in the cause register of core `other`, if core `id`'s instruction aborts it.
+spec fn Machine.abort_code(self, id: CoreId, instruction: Instruction, other: CoreId) -> Int? {
+  if id >= @cores.size { return none }
+  x = @cores[id].value_of(instruction.x)
+  match instruction.op {
+    :abort if other == id => (5 + 256 * Int(x)) % (1 << 32)
+    :load => @access_code(id, try Address.of(x), :read, other)
+    :store | :swap | :xadd | :cas => @access_code(id, try Address.of(x), :write, other)
+    else => none
+  }
+}
+
+// The same for an access, going by the cores' own tables. The codes are README.md's.
+spec fn Machine.access_code(
+  self,
+  id: CoreId,
+  address: Address,
+  access: Access,
+  other: CoreId,
+) -> Int? {
+  if id >= @cores.size { return none }
+  is_rival = other != id and @memory.conflicts_with(other, address, access)
+  if not @cores[id].is_in_transaction() {
+    if is_rival { 2 } else { none }
+  } else if @memory.overflows(id, address, access) {
+    if other != id { none } else if access is :read { 3 } else { 4 }
+  } else if any elder, each in @cores {
+    @memory.conflicts_with(elder, address, access) and each.is_older_than(@cores[id])
+  } {
+    if other == id { 1 } else { none }
+  } else {
+    if is_rival { 1 } else { none }
+  }
+}
+
+// Whether the core has gone from `was` to here by making this access.
+spec fn Machine.has_accessed(
+  self,
+  was: Machine,
+  id: CoreId,
+  instruction: Instruction,
+  address: Address,
+) -> Bool {
+  if id >= @cores.size or id >= was.cores.size { return false }
+  (before, after) = (was.cores[id], @cores[id])
+  (a, b) = (before.registers[instruction.a], before.registers[instruction.b])
+  found = was.memory.seen_by(id, address)
+  left = match instruction.op {
+    :store | :swap => Int(a)
+    :xadd => (Int(found) + a) % (1 << 32)
+    :cas if found == a => Int(b)
+    else => Int(found)
+  }
+
+  has_right_registers = every r in 0..isa.register_count {
+    after.registers[r]
+      == if r == instruction.a and instruction.op is not :store {
+        found
+      } else {
+        before.registers[r]
+      }
+  }
+
+  has_right_words = every each: Address {
+    @memory.seen_by(id, each) == if each == address { left } else { was.memory.seen_by(id, each) }
+  }
+
+  // A transaction never runs on untracked, and a plain access has no table to hide a write in.
+  is_tracked = if not before.is_in_transaction() {
+    @memory.is_idle(id)
+  } else if instruction.op is :load {
+    @memory.has_read(id, address)
+  } else {
+    @memory.has_written(id, address)
+  }
+
+  has_right_registers and has_right_words and is_tracked and after.pc == before.pc + 1
+}
