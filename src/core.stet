@@ -51,6 +51,11 @@ pub type Core {
     if old @birth is not none { @birth == old @birth }
   }
 
+  // Only an abort is counted as one, or wastes a cycle.
+  claim every method except [abort] {
+    @tally.aborts == old @tally.aborts and @tally.wasted_cycles == old @tally.wasted_cycles
+  }
+
 pub fn Core.new(id: CoreId, core_count: CoreCount) -> Core { Core { id, core_count } }
 
 pub inline fn Core.value_of(self, operand: Operand) -> u32 {
@@ -107,11 +112,14 @@ pub fn Core.commit(edit self, cycles: Int) {
 }
 
 // Whether this is `was` after an abort: at its handler, with every register as it was at `begin`
-// except the one that reports the cause.
+// except the one that reports the cause, and with one more abort counted.
 pub spec fn Core.is_rollback_of(self, was: Core, cause: Int) -> Bool {
   was.checkpoint is some(saved)
     and @checkpoint is none
     and @pc == saved.handler
+    and @tally.aborts == was.tally.aborts + 1
+    and @tally.commits == was.tally.commits
+    and @tally.give_ups == was.tally.give_ups
     and every r in 0..isa.register_count {
       @registers[r] == if r == saved.cause_register { cause } else { Int(saved.registers[r]) }
     }

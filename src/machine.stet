@@ -80,6 +80,17 @@ pub type Machine {
   // A transaction leaves nothing in its tables, however it ends.
   claim every id, each in @cores { each.is_in_transaction() or @memory.is_idle(id) }
 
+  // The aborts and the wasted cycles come to the same totals by core, by cause and by address.
+  // Only an `abort` instruction has no address.
+  claim @by_cause.size == Cause.all.size
+  claim @cores.sum(each => each.tally.aborts) == @by_cause.sum(blame => blame.aborts)
+  claim @cores.sum(each => each.tally.wasted_cycles) == @by_cause.sum(blame => blame.wasted_cycles)
+  claim @by_address.values().sum(blame => blame.aborts) + @by_cause[Int(Cause.explicit)].aborts
+    == @by_cause.sum(blame => blame.aborts)
+  claim @by_address.values().sum(blame => blame.wasted_cycles)
+      + @by_cause[Int(Cause.explicit)].wasted_cycles
+    == @by_cause.sum(blame => blame.wasted_cycles)
+
 // The programs are dealt to the cores in turn.
 pub fn Machine.new(programs: [Program], core_count: CoreCount, config: Config) -> Machine {
   require not programs.is_empty()
@@ -192,6 +203,25 @@ inline fn Machine.execute(edit self, id: CoreId, instruction: Instruction) {
 
   claim if succeeds and instruction.op is :commit { not @cores[id].is_in_transaction() }
 
+  // Each commit, give-up and abort is counted once, on its own core.
+  claim if succeeds {
+    every other, was in old @cores {
+      tally = @cores[other].tally
+      commits = other == id and instruction.op is :commit
+      gives_up = other == id and instruction.op is :giveup and was.birth is not none
+      aborts = (old self).abort_code(id, instruction, other) is not none
+      tally.commits == was.tally.commits + Int(commits)
+        and tally.give_ups == was.tally.give_ups + Int(gives_up)
+        and tally.aborts == was.tally.aborts + Int(aborts)
+    }
+  }
+
+  // No abort is charged to any address but the instruction's own.
+  claim every each: Address {
+    each == (old @cores)[id].value_of(instruction.x)
+      or @by_address.get(each) == (old @by_address).get(each)
+  }
+
   // No other instruction touches memory or a table.
   claim if instruction.op is not (:load | :store | :swap | :xadd | :cas | :commit | :abort) {
     @memory == old @memory
@@ -220,7 +250,7 @@ inline fn Machine.execute(edit self, id: CoreId, instruction: Instruction) {
       @memory.commit(id)
       @cores[id].commit(commit_cycles)
     }
-    :abort => _ = @roll_back(id, :explicit, x, @cores[id].clock)
+    :abort => @roll_back(id, :explicit, none, x, @cores[id].clock)
     :giveup => @cores[id].give_up()
     else => {}
   }
@@ -304,6 +334,19 @@ inline fn Machine.contend(edit self, id: CoreId, address: Address, access: Acces
     }
   }
 
+  // Each abort is charged to this address, and to the cause that its core was told.
+  claim every each: Address {
+    each == address or @by_address.get(each) == (old @by_address).get(each)
+  }
+
+  claim every other in 0..@cores.size {
+    every cause: Cause {
+      if (old self).access_code(id, address, access, other) == Int(cause.code) {
+        @has_charged_only(old self, cause, address)
+      }
+    }
+  }
+
   now = @cores[id].clock
   rivals = @memory.rivals(id, address, access)
   if not @cores[id].is_in_transaction() {
@@ -312,13 +355,13 @@ inline fn Machine.contend(edit self, id: CoreId, address: Address, access: Acces
   }
 
   if not @memory.can_track(id, address, access) {
-    @abort_at(id, if access is :read { :read_overflow } else { :write_overflow }, address, now)
+    @roll_back(id, if access is :read { :read_overflow } else { :write_overflow }, address, 0, now)
     return false
   }
 
   if rivals == 0 { return true }
   if @has_elder(rivals, id) {
-    @abort_at(id, :conflict, address, now)
+    @roll_back(id, :conflict, address, 0, now)
     return false
   }
 
@@ -353,6 +396,8 @@ fn Machine.has_elder(self, rivals: CoreSet, id: CoreId) -> Bool {
 }
 
 fn Machine.abort_all(edit self, victims: CoreSet, cause: Cause, address: Address, now: Int) {
+  proved require cause is not :explicit
+  claim @has_charged_only(old self, cause, address)
   claim @memory.words == old @memory.words and @cores.size == old @cores.size
   claim every other, was in old @cores {
     if has(victims, other) {
@@ -363,6 +408,7 @@ fn Machine.abort_all(edit self, victims: CoreSet, cause: Cause, address: Address
   }
 
   for victim in core_set.members(victims) {
+    invariant @has_charged_only(old self, cause, address)
     invariant every other in 0..64 {
       if has(_rest.unvisited, other) { has(victims, other) }
     }
@@ -375,32 +421,35 @@ fn Machine.abort_all(edit self, victims: CoreSet, cause: Cause, address: Address
       }
     }
 
-    @abort_at(victim, cause, address, now)
+    @roll_back(victim, cause, address, 0, now)
     @schedule.put(victim, @cores[victim].clock)
   }
 }
 
-fn Machine.abort_at(edit self, id: CoreId, cause: Cause, address: Address, now: Int) {
+// Aborts the core's transaction, and charges that to the cause and to any address. The detail goes
+// above the cause's code in the cause register.
+fn Machine.roll_back(
+  edit self,
+  id: CoreId,
+  cause: Cause,
+  address: Address?,
+  detail: u32,
+  now: Int,
+) {
+  proved require (address is none) == (cause is :explicit)
   claim @memory.words == old @memory.words and @cores.size == old @cores.size
-  claim @cores[id].is_rollback_of(old @cores[id], cause.code)
-    and @cores[id].birth == old @cores[id].birth
+  claim @memory.is_idle(id) and @cores[id].birth == old @cores[id].birth
+  claim @cores[id].is_rollback_of(old @cores[id], (cause.code + 256 * detail) % (1 << 32))
   claim every other, was in old @cores {
     other == id or (@cores[other] == was and @memory.has_same_tables(old @memory, other))
   }
 
-  wasted = @roll_back(id, cause, 0, now)
-  @by_address.get_or_insert(address, Blame {}).charge(wasted)
-}
-
-// Returns the cycles that were wasted. The detail goes above the cause's code in the cause
-// register.
-fn Machine.roll_back(edit self, id: CoreId, cause: Cause, detail: u32, now: Int) -> Int {
-  claim @memory.words == old @memory.words and @memory.is_idle(id)
+  claim @has_charged_only(old self, cause, address)
 
   @memory.discard(id)
   wasted = @cores[id].abort(cause.code | (detail <<% 8), now + @config.abort_cycles)
   @by_cause[Int(cause)].charge(wasted)
-  wasted
+  if address is some(blamed) { @by_address.get_or_insert(blamed, Blame {}).charge(wasted) }
 }
 
 fn Blame.charge(edit self, wasted_cycles: Int) {

@@ -80,3 +80,14 @@ spec fn Machine.has_accessed(
 
   has_right_registers and has_right_words and is_tracked and after.pc == before.pc + 1
 }
+
+// Whether no other cause or address has been charged with anything since `was`.
+spec fn Machine.has_charged_only(self, was: Machine, cause: Cause, address: Address?) -> Bool {
+  has_right_cause = every at in 0..Cause.all.size {
+    at == Int(cause) or @by_cause.get(at) == was.by_cause.get(at)
+  }
+
+  has_right_cause and every each: Address {
+    each == address or @by_address.get(each) == was.by_address.get(each)
+  }
+}
