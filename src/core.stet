@@ -75,6 +75,11 @@ pub fn Core.advance(edit self, cycles: Int) {
 
 pub inline fn Core.is_in_transaction(self) -> Bool { @checkpoint is not none }
 
+// Whether its transaction, if it's in one, began in this cycle or earlier.
+pub spec fn Core.has_begun_by(self, cycle: Int) -> Bool {
+  if @checkpoint is some(saved) { saved.began_at <= cycle }
+}
+
 // Within a cycle the lower core goes first, so that settles a tie.
 pub inline fn Core.is_older_than(self, other: Core) -> Bool {
   // The transaction that first began earlier is the older.
@@ -92,6 +97,7 @@ pub fn Core.begin(edit self, cause_register: Register, handler: u16, cycles: Int
     and saved.registers == old @registers
     and saved.cause_register == cause_register
     and saved.handler == handler
+    and saved.began_at == old @clock
   claim @birth == (old @birth else old @clock)
 
   @checkpoint = Checkpoint { registers: @registers, cause_register, handler, began_at: @clock }
@@ -157,6 +163,8 @@ pub fn Core.give_up(edit self) {
 // Runs the instructions that start before `horizon`, and stops at the first that concerns the rest
 // of the machine. That includes a division by zero, since it ends the run.
 pub fn Core.run_alone(edit self, code: [Instruction], horizon: Int) {
+  claim @clock >= old @clock
+
   var pc = @pc, clock = @clock
   while clock < horizon {
     instruction = code[pc]

@@ -94,6 +94,7 @@ pub type Machine {
 // The programs are dealt to the cores in turn.
 pub fn Machine.new(programs: [Program], core_count: CoreCount, config: Config) -> Machine {
   require not programs.is_empty()
+  claim result.is_in_step()
 
   shared = Memory.new(config.geometry, core_count)
   Machine {
@@ -110,7 +111,16 @@ pub fn Machine.new(programs: [Program], core_count: CoreCount, config: Config) -
 
 // Runs until every core has halted or reached the limit on cycles. Fails with a Fault.
 pub fn Machine.run(edit self) {
+  proved require @is_in_step()
+  claim if succeeds {
+    @is_in_step() and every id, each in @cores {
+      @schedule.due(id) is none or each.clock >= @config.max_cycles
+    }
+  }
+
   while @schedule.next() is some(turn) and turn.cycle < @config.max_cycles {
+    invariant @is_in_step()
+
     id = turn.core
     pc = @cores[id].pc
     instruction = @programs[@program_of[id]].code[pc]
@@ -137,6 +147,10 @@ pub fn Machine.elapsed(self) -> Int {
 
 // Carries out the instruction, unless it's one that the core can run alone.
 inline fn Machine.execute(edit self, id: CoreId, instruction: Instruction) {
+  // Instructions take effect in the order of their cycles, and none sets a clock to before its own.
+  proved require @is_turn_of(id) and @is_at(@cores[id].clock, id)
+  claim @is_at(old @cores[id].clock, id)
+
   // A transaction changes shared memory only by committing, and then with all of its writes.
   claim if succeeds and (old @cores)[id].is_in_transaction() {
     if instruction.op is :commit {
@@ -257,7 +271,9 @@ inline fn Machine.execute(edit self, id: CoreId, instruction: Instruction) {
 }
 
 inline fn Machine.access(edit self, id: CoreId, instruction: Instruction, address: Address) {
+  proved require id < @cores.size and @is_at(@cores[id].clock, id)
   proved require instruction.op is :load | :store | :swap | :xadd | :cas
+  claim @is_at(old @cores[id].clock, id)
   claim if @cores[id].is_in_transaction() == (old @cores)[id].is_in_transaction() {
     @has_accessed(old self, id, instruction, address)
   }
@@ -289,6 +305,8 @@ inline fn Machine.access(edit self, id: CoreId, instruction: Instruction, addres
 // Settles an access's conflicts. Either every rival is aborted and it returns true, or else the
 // core's own transaction is, and no rival is disturbed.
 inline fn Machine.contend(edit self, id: CoreId, address: Address, access: Access) -> Bool {
+  proved require id < @cores.size and @is_at(@cores[id].clock, id)
+  claim @is_at(old @cores[id].clock, id)
   claim @memory.words == old @memory.words and @cores.size == old @cores.size
   claim if result {
     @cores[id] == old @cores[id] and @memory.has_same_tables(old @memory, id)
@@ -397,6 +415,10 @@ fn Machine.has_elder(self, rivals: CoreSet, id: CoreId) -> Bool {
 
 fn Machine.abort_all(edit self, victims: CoreSet, cause: Cause, address: Address, now: Int) {
   proved require cause is not :explicit
+  claim every running in 0..@cores.size {
+    if (old self).is_at(now, running) { @is_at(now, running) }
+  }
+
   claim @has_charged_only(old self, cause, address)
   claim @memory.words == old @memory.words and @cores.size == old @cores.size
   claim every other, was in old @cores {
@@ -408,6 +430,10 @@ fn Machine.abort_all(edit self, victims: CoreSet, cause: Cause, address: Address
   }
 
   for victim in core_set.members(victims) {
+    invariant every running in 0..@cores.size {
+      if (old self).is_at(now, running) { @is_at(now, running) }
+    }
+
     invariant @has_charged_only(old self, cause, address)
     invariant every other in 0..64 {
       if has(_rest.unvisited, other) { has(victims, other) }
@@ -438,6 +464,7 @@ fn Machine.roll_back(
 ) {
   proved require (address is none) == (cause is :explicit)
   claim @memory.words == old @memory.words and @cores.size == old @cores.size
+  claim @cores[id].clock == now + @config.abort_cycles
   claim @memory.is_idle(id) and @cores[id].birth == old @cores[id].birth
   claim @cores[id].is_rollback_of(old @cores[id], (cause.code + 256 * detail) % (1 << 32))
   claim every other, was in old @cores {

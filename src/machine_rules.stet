@@ -91,3 +91,39 @@ spec fn Machine.has_charged_only(self, was: Machine, cause: Cause, address: Addr
     each == address or @by_address.get(each) == was.by_address.get(each)
   }
 }
+
+// Whether the schedule has the core down for the cycle on its own clock, or else it has halted.
+spec fn Machine.is_scheduled(self, id: Int) -> Bool {
+  0 <= id < @cores.size and match @schedule.due(id) {
+    some(cycle) => cycle == @cores[id].clock
+    none => not @cores[id].is_in_transaction()
+  }
+}
+
+// What holds between instructions. No core is still to run in a cycle before one in which an open
+// transaction began.
+pub spec fn Machine.is_in_step(self) -> Bool {
+  every id, each in @cores {
+    @is_scheduled(id)
+      and every other in @cores { @schedule.due(id) is none or other.has_begun_by(each.clock) }
+  }
+}
+
+// Whether the core is the earliest of those that haven't halted, and the lowest in a tie.
+spec fn Machine.is_turn_of(self, id: CoreId) -> Bool {
+  id < @cores.size and @schedule.due(id) is not none and every other, each in @cores {
+    @schedule.due(other) is none or (@cores[id].clock, id) <= (each.clock, other)
+  }
+}
+
+// What holds while one core runs an instruction in the cycle `now`.
+spec fn Machine.is_at(self, now: Int, running: CoreId) -> Bool {
+  every id, each in @cores {
+    each.has_begun_by(now)
+      and if id == running {
+        each.clock >= now
+      } else {
+        @is_scheduled(id) and (@schedule.due(id) is none or each.clock >= now)
+      }
+  }
+}
