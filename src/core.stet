@@ -30,6 +30,8 @@ pub data Tally {
   paused_cycles: Int = 0,
 }
 
+spec fn Tally.counted_cycles(self) -> Int { @committed_cycles + @wasted_cycles + @paused_cycles }
+
 pub type Core {
   pub readonly id: CoreId,
   core_count: CoreCount,
@@ -51,24 +53,48 @@ pub type Core {
     if old @birth is not none { @birth == old @birth }
   }
 
-  // Only an abort is counted as one, or wastes a cycle.
+  // Only a commit is counted as one, and the same goes for an abort.
+  claim every method except [commit] {
+    @tally.commits == old @tally.commits and @tally.committed_cycles == old @tally.committed_cycles
+  }
+
   claim every method except [abort] {
     @tally.aborts == old @tally.aborts and @tally.wasted_cycles == old @tally.wasted_cycles
   }
 
+  // Each cycle is counted once. No count is negative, and together they never come to more than the
+  // time before the open transaction, whose cycles wait until it ends.
+  claim @tally.committed_cycles >= 0 and @tally.wasted_cycles >= 0 and @tally.paused_cycles >= 0
+  claim @tally.counted_cycles() <= (@checkpoint?.began_at else @clock) <= @clock
+
+  // A cycle that has passed as "other" is never counted later, and none of a transaction's is one.
+  claim every method { @other_cycles() >= (old self).other_cycles() }
+  claim every method {
+    if old @checkpoint is not none or @checkpoint is not none {
+      @other_cycles() == (old self).other_cycles()
+    }
+  }
+
+// The cycles outside any transaction or pause.
+pub spec fn Core.other_cycles(self) -> Int {
+  (@checkpoint?.began_at else @clock) - @tally.counted_cycles()
+}
+
 pub fn Core.new(id: CoreId, core_count: CoreCount) -> Core { Core { id, core_count } }
 
-pub inline fn Core.value_of(self, operand: Operand) -> u32 {
+pub inline fn Core.value_of(self, operand: Operand) -> u32 { value_in(@registers, operand) }
+
+inline fn value_in(registers: Registers, operand: Operand) -> u32 {
   match operand {
     :number(number) => number
-    :register(register) => @registers[register]
+    :register(register) => registers[register]
   }
 }
 
 pub fn Core.set(edit self, register: Register, value: u32) { @registers[register] = value }
 
 // Moves past an instruction that the machine has carried out.
-pub fn Core.advance(edit self, cycles: Int) {
+pub fn Core.advance(edit self, cycles: Size) {
   @pc += 1
   @clock += cycles
 }
@@ -91,7 +117,7 @@ pub inline fn Core.is_older_than(self, other: Core) -> Bool {
 }
 
 // Starts a transaction. It's born in this cycle, unless it's a retry.
-pub fn Core.begin(edit self, cause_register: Register, handler: u16, cycles: Int) {
+pub fn Core.begin(edit self, cause_register: Register, handler: u16, cycles: Size) {
   require not @is_in_transaction()
   claim @checkpoint is some(saved)
     and saved.registers == old @registers
@@ -105,9 +131,11 @@ pub fn Core.begin(edit self, cause_register: Register, handler: u16, cycles: Int
   @advance(cycles)
 }
 
-pub fn Core.commit(edit self, cycles: Int) {
+pub fn Core.commit(edit self, cycles: Size) {
   claim not @is_in_transaction() and @birth is none
   claim @registers == old @registers
+  claim old @checkpoint is some(saved)
+    and @tally.committed_cycles == old @tally.committed_cycles + @clock - saved.began_at
 
   began_at = @checkpoint?.began_at else panic("only a transaction can commit")
   @checkpoint = none
@@ -118,12 +146,14 @@ pub fn Core.commit(edit self, cycles: Int) {
 }
 
 // Whether this is `was` after an abort: at its handler, with every register as it was at `begin`
-// except the one that reports the cause, and with one more abort counted.
+// except the one that reports the cause, and with one more abort counted. All of its cycles since
+// `begin` are wasted.
 pub spec fn Core.is_rollback_of(self, was: Core, cause: Int) -> Bool {
   was.checkpoint is some(saved)
     and @checkpoint is none
     and @pc == saved.handler
     and @tally.aborts == was.tally.aborts + 1
+    and @tally.wasted_cycles == was.tally.wasted_cycles + @clock - saved.began_at
     and @tally.commits == was.tally.commits
     and @tally.give_ups == was.tally.give_ups
     and every r in 0..isa.register_count {
@@ -134,6 +164,8 @@ pub spec fn Core.is_rollback_of(self, was: Core, cause: Int) -> Bool {
 // Rolls the transaction back, and returns the cycles that it wasted. The handler starts in the
 // cycle `resumes_at`, even if the core had run further ahead than that.
 pub fn Core.abort(edit self, cause: u32, resumes_at: Int) -> Int {
+  proved require @has_begun_by(resumes_at)
+
   // An abort restores every register except the one that reports its cause.
   claim @is_rollback_of(old self, cause)
   claim not @is_in_transaction() and @birth == old @birth
@@ -165,12 +197,16 @@ pub fn Core.give_up(edit self) {
 pub fn Core.run_alone(edit self, code: [Instruction], horizon: Int) {
   claim @clock >= old @clock
 
+  // The clock is out of date until the end, so the loop calls none of Core's methods.
   var pc = @pc, clock = @clock
   while clock < horizon {
+    invariant 0 <= @tally.paused_cycles - old @tally.paused_cycles <= clock - @clock
+    invariant if @checkpoint is not none { @tally.paused_cycles == old @tally.paused_cycles }
+
     instruction = code[pc]
     a = instruction.a
     b = @registers[instruction.b]
-    x = @value_of(instruction.x)
+    x = value_in(@registers, instruction.x)
     var next = pc + 1, cycles = 1
     match instruction.op {
       :set | :param => @registers[a] = x
@@ -180,7 +216,7 @@ pub fn Core.run_alone(edit self, code: [Instruction], horizon: Int) {
       :work => cycles = max(Int(x), 1)
       :pause => {
         cycles = max(Int(x), 1)
-        if not @is_in_transaction() { @tally.paused_cycles += cycles }
+        if @checkpoint is none { @tally.paused_cycles += cycles }
       }
       :add => @registers[a] = b +% x
       :sub => @registers[a] = b -% x

@@ -415,6 +415,7 @@ fn Machine.has_elder(self, rivals: CoreSet, id: CoreId) -> Bool {
 
 fn Machine.abort_all(edit self, victims: CoreSet, cause: Cause, address: Address, now: Int) {
   proved require cause is not :explicit
+  proved require every each in @cores { each.has_begun_by(now) }
   claim every running in 0..@cores.size {
     if (old self).is_at(now, running) { @is_at(now, running) }
   }
@@ -463,6 +464,7 @@ fn Machine.roll_back(
   now: Int,
 ) {
   proved require (address is none) == (cause is :explicit)
+  proved require id >= @cores.size or @cores[id].has_begun_by(now)
   claim @memory.words == old @memory.words and @cores.size == old @cores.size
   claim @cores[id].clock == now + @config.abort_cycles
   claim @memory.is_idle(id) and @cores[id].birth == old @cores[id].birth
