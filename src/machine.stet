@@ -66,6 +66,7 @@ pub type Machine {
   pub readonly by_address: Map<Address, Blame> = Map(),
 }
   claim @cores.size <= core_set.max_cores and @memory.core_count() == @cores.size
+  claim @memory.geometry == @config.geometry
   claim every id, each in @cores { each.id == id }
 
   // No two transactions share an age: of any two, exactly one is the older.
@@ -94,7 +95,7 @@ pub type Machine {
 // The programs are dealt to the cores in turn.
 pub fn Machine.new(programs: [Program], core_count: CoreCount, config: Config) -> Machine {
   require not programs.is_empty()
-  claim result.is_in_step()
+  claim result.config == config and result.is_in_step()
 
   shared = Memory.new(config.geometry, core_count)
   Machine {
@@ -278,6 +279,14 @@ inline fn Machine.access(edit self, id: CoreId, instruction: Instruction, addres
     @has_accessed(old self, id, instruction, address)
   }
 
+  claim every other, each in @cores {
+    every held: Address {
+      if each.is_in_transaction() and (old @memory).holds(other, held) {
+        @memory.holds(other, held) and @memory.words[held] == old @memory.words[held]
+      }
+    }
+  }
+
   access: Access = if instruction.op is :load { :read } else { :write }
   if not @contend(id, address, access) { return }
 
@@ -309,7 +318,9 @@ inline fn Machine.contend(edit self, id: CoreId, address: Address, access: Acces
   claim @is_at(old @cores[id].clock, id)
   claim @memory.words == old @memory.words and @cores.size == old @cores.size
   claim if result {
-    @cores[id] == old @cores[id] and @memory.has_same_tables(old @memory, id)
+    @cores[id] == old @cores[id]
+      and @memory.has_same_tables(old @memory, id)
+      and every each: Address { @memory.view(id, each) == (old @memory).view(id, each) }
   }
 
   // A transaction's access never disturbs an older transaction.

@@ -48,7 +48,7 @@ spec fn Machine.has_accessed(
   if id >= @cores.size or id >= was.cores.size { return false }
   (before, after) = (was.cores[id], @cores[id])
   (a, b) = (before.registers[instruction.a], before.registers[instruction.b])
-  found = was.memory.seen_by(id, address)
+  found = was.memory.view(id, address)
   left = match instruction.op {
     :store | :swap => Int(a)
     :xadd => (Int(found) + a) % (1 << 32)
@@ -66,7 +66,7 @@ spec fn Machine.has_accessed(
   }
 
   has_right_words = every each: Address {
-    @memory.seen_by(id, each) == if each == address { left } else { was.memory.seen_by(id, each) }
+    @memory.view(id, each) == if each == address { left } else { was.memory.view(id, each) }
   }
 
   // A transaction never runs on untracked, and a plain access has no table to hide a write in.

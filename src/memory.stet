@@ -147,8 +147,20 @@ pub spec fn Memory.conflicts_with(self, core: CoreId, address: Address, access: 
   @has_written(core, address) or (access is :write and @has_read(core, address))
 }
 
+// The core's own write to the word if it has made one, or else what's in shared memory.
+pub spec fn Memory.view(self, core: CoreId, address: Address) -> u32 {
+  opaque
+
+  if core >= @tables.size { return @words[address] }
+  @pending(core).last_where(write => write.address == address)?.value else @words[address]
+}
+
 // Returns the word as the core sees it, which includes its own transaction's writes.
 pub inline fn Memory.seen_by(self, core: CoreId, address: Address) -> u32 {
+  require core < @tables.size
+  claim never panics
+  claim result == @view(core, address)
+
   // A core never sees a value that's only in another core's table.
   claim result == @words[address] or @pending(core).has(Write { address, value: result })
 
@@ -202,6 +214,7 @@ pub fn Memory.track_read(edit self, core: CoreId, address: Address) {
   require @rivals(core, address, :read) == 0
   claim @words == old @words and @pending(core) == (old self).pending(core)
   claim every other in 0..@tables.size { other == core or @has_same_tables(old self, other) }
+  claim every each: Address { @view(core, each) == (old self).view(core, each) }
   claim every each: Address {
     @has_read(core, each)
       == ((old self).has_read(core, each) or @line_of(each) == @line_of(address))
@@ -219,13 +232,14 @@ pub fn Memory.track_write(edit self, core: CoreId, address: Address, value: u32)
   claim @words == old @words
   claim every other in 0..@tables.size { other == core or @has_same_tables(old self, other) }
 
+  claim @tables[core].lines_read == old @tables[core].lines_read
   claim every each: Address {
     @has_written(core, each)
       == ((old self).has_written(core, each) or @line_of(each) == @line_of(address))
   }
 
   claim every each: Address {
-    @seen_by(core, each) == if each == address { value } else { (old self).seen_by(core, each) }
+    @view(core, each) == if each == address { value } else { (old self).view(core, each) }
   }
 
   @lines[@line_of(address)].writers |= only(core)
@@ -244,6 +258,11 @@ inline fn add_entry<T>(edit entries: List<T>, take entry: T, capacity: TableSize
 // Writes for a core that isn't in a transaction.
 pub fn Memory.write_through(edit self, core: CoreId, address: Address, value: u32) {
   require @rivals(core, address, :write) == 0
+  claim if @is_idle(core) {
+    every each: Address {
+      @view(core, each) == if each == address { value } else { (old self).view(core, each) }
+    }
+  }
 
   @words[address] = value
 }
@@ -260,6 +279,11 @@ pub fn Memory.commit(edit self, core: CoreId) {
     every address: Address {
       if other != core and @holds(other, address) { @words[address] == old @words[address] }
     }
+  }
+
+  // That's because nobody else holds a line that it has written.
+  prove core >= @tables.size or every other in 0..@tables.size {
+    every write in @pending(core) { other == core or not @holds(other, write.address) }
   }
 
   for write in @tables[core].writes { @words[write.address] = write.value }
