@@ -5,7 +5,8 @@ import ./core { Cause, Tally }
 import ./core_set { CoreCount }
 import ./machine { Blame, Config, Machine }
 import ./memory { Geometry }
-import ./model { Abort }
+import ./model { Abort, Model }
+import ./report { Detail }
 
 fn pick(edit rng: Rng, choices: Str) -> Text {
   rng.choice(choices.words().list()) else panic("there's a choice")
@@ -77,6 +78,73 @@ fn blame_for(aborts: [Abort]) -> Blame {
   Blame { aborts: aborts.size, wasted_cycles: aborts.sum(abort => abort.wasted_cycles) }
 }
 
+const cause_names: List<Text> = [
+  "conflict with an older transaction",
+  "access from outside a transaction",
+  "read table overflow",
+  "write table overflow",
+  "abort instruction",
+]
+
+fn blame_row(label: Str, aborts: [Abort]) -> Text {
+  "{label} {aborts.size} {aborts.sum(abort => abort.wasted_cycles)}"
+}
+
+// The lines that a report should have, without its commas, shares or padding.
+fn report_of(plain: Model, top: Size) -> List<Text> {
+  cores = plain.cores
+  committed = cores.sum(each => each.committed.sum())
+  wasted = plain.aborts.sum(abort => abort.wasted_cycles)
+  paused = cores.sum(each => each.paused_cycles)
+  elapsed = cores.map(each => each.busy_until).max() else panic("there's a core")
+  ending = if cores.all(each => each.has_halted) { "halted" } else { "stopped unfinished" }
+  var lines: List<Text> = [
+    "{cores.size.with_noun("core", "cores")} {ending} after {elapsed.with_noun("cycle", "cycles")}.".replace(
+      ",",
+      "",
+    ),
+    "commits {cores.sum(each => each.committed.size)}",
+    "aborts {plain.aborts.size}",
+    "give-ups {cores.sum(each => each.give_ups)}",
+    "time on all cores cycles share",
+    "committed {committed}",
+    "wasted {wasted}",
+    "paused {paused}",
+    "other {cores.sum(each => each.busy_until) - committed - wasted - paused}",
+  ]
+
+  if not plain.aborts.is_empty() { lines.push("cause aborts share wasted cycles") }
+  for at, name in cause_names {
+    aborts = plain.aborts.filter(abort => abort.cause == at + 1)
+    if not aborts.is_empty() { lines.push(blame_row(name, aborts)) }
+  }
+
+  // The sort is stable, so addresses with equally many aborts stay lowest first.
+  charged = plain.aborts.filter_map(abort => abort.address)
+  worst =
+    Set.of(charged).keys().sorted().sorted_by(address => -charged.count(each => each == address))
+  for rank, address in worst.first_items(top) {
+    if rank == 0 { lines.push("address aborts share wasted cycles") }
+    lines.push(blame_row("{address}", plain.aborts.filter(abort => abort.address == address)))
+  }
+
+  lines.push("core cycles commits aborts give-ups wasted cycles")
+  for id, each in cores {
+    lost = blame_for(plain.aborts.filter(abort => abort.core == id))
+    lines.push(
+      "{id} {each.busy_until} {each.committed.size} {lost.aborts} {each.give_ups} {lost.wasted_cycles}"
+    )
+  }
+
+  lines
+}
+
+fn without_layout(printed: Str) -> List<Text> {
+  printed.replace(",", "").lines().filter(line => not line.is_blank()).map(line => {
+    line.words().filter(word => not word.ends_with("%") and word != "-").join(" ")
+  })
+}
+
 fn expect_same_run(seed: u64, core_count: CoreCount) {
   var rng = random.new(seed)
   programs = List.filled_by(rng.between(1, 3), _ => assembler.assemble(random_source(edit rng)))
@@ -117,6 +185,10 @@ fn expect_same_run(seed: u64, core_count: CoreCount) {
   for address, blame in fast.by_address {
     expect blame == blame_for(plain.aborts.filter(abort => abort.address == Int(address)))
   }
+
+  top = rng.below(12)
+  printed = report.describe(fast, Detail { top_addresses: top, per_core: true })
+  expect without_layout(printed) == report_of(plain, top)
 }
 
 test "a few cores do just what the model does" (seed: u64) {

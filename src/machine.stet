@@ -143,6 +143,9 @@ pub fn Machine.has_halted(self) -> Bool { @schedule.next() is none }
 
 // Returns the cycles that the slowest core took.
 pub fn Machine.elapsed(self) -> Int {
+  claim every each in @cores { each.clock <= result }
+  claim any each in @cores { each.clock == result }
+
   @cores.map(each => each.clock).max() else panic("a machine has a core")
 }
 

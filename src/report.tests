@@ -68,6 +68,42 @@ test "every part of a report" {
     """
 }
 
+// Core 0 begins in cycle 0, and core 1's load aborts it in cycle 10. Core 1 halts in cycle 140.
+test "the shares are of each core's time until it halted, and the dump has every core" {
+  programs = [
+    "begin r1, end\nstore r1, [5]\ncommit\nend: halt",
+    "work 10\nload r2, [6]\npause 99\nset r3, 7\nhalt",
+  ].map(source => assembler.assemble(source))
+  var emulated = Machine.new(programs, 2, Config {})
+  emulated.run()
+  expect describe(emulated, Detail { dump: true }) == """
+    2 cores halted after 140 cycles.
+
+    commits   0
+    aborts    1
+    give-ups  0
+
+    time on all cores  cycles  share
+    committed               0   0.0%
+    wasted                 30  17.6%
+    paused                 99  58.2%
+    other                  41  24.1%
+
+    cause                              aborts   share  wasted cycles
+    access from outside a transaction       1  100.0%             30
+
+    address  aborts   share  wasted cycles
+    6             1  100.0%             30
+
+    registers that aren't zero
+    core 0: r1=2
+    core 1: r3=7
+
+    words that aren't zero
+
+    """
+}
+
 test "a run of no cycles has no shares, and no tables of aborts" {
   expect report_on("halt", Detail {}).ends_with("other                   0      -\n")
 }
