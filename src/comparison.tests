@@ -34,6 +34,17 @@ test "a run that reaches the limit has no speedup" {
   expect comparison.describe().ends_with("r1=50  *2.00x  *4.00x  unfinished\n")
 }
 
+test "the baseline and the challenger get the same cores, params and limit" {
+  plan = plan_with([50, 600], Config { max_cycles: 500 })
+  swapped = compare(Plan { ..plan, baseline: plan.challenger, challenger: plan.baseline })
+  expect swapped.describe().lines()[3..].map(line => line.words().list().join(" "))
+    == ["r1=50 0.50x 0.25x unfinished", "r1=600 unfinished unfinished unfinished"]
+}
+
+test "a comparison is incomplete if only the challenger reaches the limit" {
+  expect not compare(plan_with([2000], Config { max_cycles: 1000 })).is_complete()
+}
+
 test "a fault names the run that it was in" {
   expect compare(plan_with([50, 0])) fails RunFault {
     name: "b",

@@ -5,6 +5,28 @@ test "the bytes are laid out as documented" {
     == [0xa3, 0xf0, 0x02, 0x01, 3, 0, 0, 0]
 }
 
+// Programs that people have saved depend on these numbers.
+test "the opcodes are those in README.md" {
+  var documented = Map<Int, Text>()
+  for (first, mnemonics) in [
+    (0x00, "halt set param core cores mix work pause"),
+    (0x10, "add sub mul div rem and or xor shl shr"),
+    (0x20, "jump jeq jne jlt jge"),
+    (0x30, "load store swap xadd cas"),
+    (0x40, "begin commit abort giveup"),
+  ] {
+    for at, mnemonic in mnemonics.words().list() { documented[first + at] = mnemonic }
+  }
+
+  for opcode in 0..0x80 {
+    if documented.get(opcode) is some(mnemonic) {
+      expect decode(u64(opcode)).op.mnemonic == mnemonic
+    } else {
+      expect decode(u64(opcode)) fails :unknown_opcode
+    }
+  }
+}
+
 test "an instruction reads back as it was written" (instruction: Instruction) {
   if instruction.is_tidy() {
     expect decode(instruction.encode()) == instruction

@@ -87,6 +87,56 @@ test "each option for the hardware has its effect" with scenarios {
   })
 }
 
+test "by default, a transaction can read 16 lines and write 8 words" with scenarios {
+  with_tool(() => {
+    for (op, entries, cause) in [("load", 16, 3), ("store", 8, 4)] {
+      write_program(
+        "p.bin",
+        "param r1, 0\nbegin r5, end\nnext: sub r1, r1, 8\n{op} r2, [r1]\njne r1, 0, next\ncommit\nend: halt",
+      )
+      expect run_command("run p.bin --dump --set r1={8 * entries}").stdout.contains("core 0:\n")
+      expect run_command("run p.bin --dump --set r1={8 * entries + 8}").stdout
+        .contains(" r5={cause}\n")
+    }
+  })
+}
+
+test "--top and --per-core choose what the report lists" with scenarios {
+  with_tool(() => {
+    // It overflows once at each address from 101 to 112.
+    write_program(
+      "p.bin",
+      "set r1, 100\nnext: add r1, r1, 1\nbegin r5, lost\nstore r1, [0]\nstore r1, [r1]\nlost: jlt r1, 112, next\nhalt",
+    )
+    for (options, last_row) in [
+      ("", "110"),
+      ("--top 3", "103"),
+      ("--top 99", "112"),
+      ("--top 0", "write"),
+      ("--per-core", "0"),
+    ] {
+      lines = run_command("run p.bin --write-entries 1 {options}").stdout.lines()
+      expect lines[lines.size - 1].starts_with("{last_row} ")
+    }
+  })
+}
+
+test "a fault names the program that its core was dealt" with scenarios {
+  with_tool(() => {
+    write_program("a.bin", "core r1\nsub r1, r1, 2\ndiv r1, r1, r1\nhalt")
+    write_program("b.bin", "halt")
+    expect run_command("run a.bin b.bin --cores 3").stderr.starts_with("htm: a.bin: core 2, ")
+  })
+}
+
+test "--set reaches every program that has the param" with scenarios {
+  with_tool(() => {
+    write_program("p.bin", "param r1, 5\nhalt")
+    expect run_command("run p.bin p.bin --dump --set r1=9").stdout
+      .contains("core 0: r1=9\ncore 1: r1=9\n")
+  })
+}
+
 test "a fault exits with 1, and says where it was" with scenarios {
   with_tool(() => {
     write_program("good.bin", "halt")
