@@ -326,6 +326,12 @@ inline fn Machine.contend(edit self, id: CoreId, address: Address, access: Acces
       and every each: Address { @memory.view(id, each) == (old @memory).view(id, each) }
   }
 
+  // An access only goes ahead once nothing conflicts with it, and its table has room.
+  claim if result {
+    @memory.is_clear_for(id, address, access)
+      and not (@cores[id].is_in_transaction() and @memory.overflows(id, address, access))
+  }
+
   // A transaction's access never disturbs an older transaction.
   claim if (old @cores)[id].is_in_transaction() {
     every other, was in old @cores {

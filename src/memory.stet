@@ -147,6 +147,11 @@ pub spec fn Memory.conflicts_with(self, core: CoreId, address: Address, access: 
   @has_written(core, address) or (access is :write and @has_read(core, address))
 }
 
+// Whether the access conflicts with no other core's transaction.
+pub spec fn Memory.is_clear_for(self, core: CoreId, address: Address, access: Access) -> Bool {
+  every other in 0..@tables.size { other == core or not @conflicts_with(other, address, access) }
+}
+
 // The core's own write to the word if it has made one, or else what's in shared memory.
 pub spec fn Memory.view(self, core: CoreId, address: Address) -> u32 {
   opaque
@@ -212,6 +217,7 @@ pub inline fn Memory.can_track(self, core: CoreId, address: Address, access: Acc
 
 pub fn Memory.track_read(edit self, core: CoreId, address: Address) {
   require @rivals(core, address, :read) == 0
+  proved require @is_clear_for(core, address, :read) and not @overflows(core, address, :read)
   claim @words == old @words and @pending(core) == (old self).pending(core)
   claim every other in 0..@tables.size { other == core or @has_same_tables(old self, other) }
   claim every each: Address { @view(core, each) == (old self).view(core, each) }
@@ -229,6 +235,7 @@ pub fn Memory.track_read(edit self, core: CoreId, address: Address) {
 // Writes to the core's table, where no other core can see it.
 pub fn Memory.track_write(edit self, core: CoreId, address: Address, value: u32) {
   require @rivals(core, address, :write) == 0
+  proved require @is_clear_for(core, address, :write) and not @overflows(core, address, :write)
   claim @words == old @words
   claim every other in 0..@tables.size { other == core or @has_same_tables(old self, other) }
 
@@ -258,6 +265,7 @@ inline fn add_entry<T>(edit entries: List<T>, take entry: T, capacity: TableSize
 // Writes for a core that isn't in a transaction.
 pub fn Memory.write_through(edit self, core: CoreId, address: Address, value: u32) {
   require @rivals(core, address, :write) == 0
+  proved require @is_clear_for(core, address, :write)
   claim if @is_idle(core) {
     every each: Address {
       @view(core, each) == if each == address { value } else { (old self).view(core, each) }
