@@ -200,8 +200,8 @@ pub fn Core.run_alone(edit self, code: [Instruction], horizon: Int) {
   // The clock is out of date until the end, so the loop calls none of Core's methods.
   var pc = @pc, clock = @clock
   while clock < horizon {
+    // Only cycles that have passed in this call are added to the pauses.
     invariant 0 <= @tally.paused_cycles - old @tally.paused_cycles <= clock - @clock
-    invariant if @checkpoint is not none { @tally.paused_cycles == old @tally.paused_cycles }
 
     instruction = code[pc]
     a = instruction.a

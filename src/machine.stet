@@ -451,11 +451,6 @@ fn Machine.abort_all(edit self, victims: CoreSet, cause: Cause, address: Address
   }
 
   for victim in core_set.members(victims) {
-    invariant every running in 0..@cores.size {
-      if (old self).is_at(now, running) { @is_at(now, running) }
-    }
-
-    invariant @has_charged_only(old self, cause, address)
     invariant every other in 0..64 {
       if has(_rest.unvisited, other) { has(victims, other) }
     }

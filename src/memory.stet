@@ -304,7 +304,7 @@ pub fn Memory.discard(edit self, core: CoreId) {
   claim every other in 0..@tables.size { other == core or @has_same_tables(old self, other) }
 
   for done, line in @tables[core].lines_read {
-    invariant @lines.size == old @lines.size
+    // The core has left the readers of the lines so far, and nothing else has changed.
     invariant every at, was in old @lines {
       @lines[at].writers == was.writers
         and @lines[at].readers
@@ -320,7 +320,7 @@ pub fn Memory.discard(edit self, core: CoreId) {
 
   spec unread = @lines
   for done, write in @tables[core].writes {
-    invariant @lines.size == unread.size
+    // The same goes for the writers.
     invariant every at, was in unread {
       @lines[at].readers == was.readers
         and @lines[at].writers

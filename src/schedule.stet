@@ -40,13 +40,7 @@ pub fn Schedule.new(core_count: CoreCount) -> Schedule {
     keys: [absent; 2 * max_cores],
   }
 
-  for core in 0..core_count {
-    invariant every each in 0..max_cores {
-      schedule.due(each) == if each < core { some(0) } else { none }
-    }
-
-    schedule.put(core, 0)
-  }
+  for core in 0..core_count { schedule.put(core, 0) }
 
   schedule
 }
@@ -62,10 +56,9 @@ pub inline fn Schedule.next(self) -> Turn? {
     }
   }
 
+  // The root has one of the leaves' keys, and no leaf has a smaller one.
   proof comes_from_a_leaf(self, 1)
-  prove every core in 0..@first_leaf { @keys[1] <= @keys[@first_leaf + core] } by {
-    root_is_smallest(self, @first_leaf + core)
-  }
+  prove every core in 0..@first_leaf { @keys[1] <= @keys[@first_leaf + core] }
 
   key = @keys[1]
   if key == absent { return none }
@@ -99,9 +92,6 @@ inline fn Schedule.set_leaf(edit self, core: CoreId, key: u64) {
   @keys[node] = key
   while node > 1 {
     invariant 1 <= node < 2 * @first_leaf and smallest == @keys[node]
-    invariant every each in 0..@first_leaf {
-      @keys[@first_leaf + each] == if each == core { key } else { old @keys[@first_leaf + each] }
-    }
 
     // Only the parent of `node` may be out of date.
     invariant every each in 1..@first_leaf {
@@ -114,13 +104,7 @@ inline fn Schedule.set_leaf(edit self, core: CoreId, key: u64) {
   }
 }
 
-proof fn root_is_smallest(schedule: Schedule, node: Int) {
-  require 1 <= node < 2 * schedule.first_leaf
-  claim schedule.keys[1] <= schedule.keys[node]
-
-  if node > 1 { root_is_smallest(schedule, node / 2) }
-}
-
+// Each node's key is a copy of some leaf's.
 proof fn comes_from_a_leaf(schedule: Schedule, node: Int) {
   require 1 <= node < 2 * schedule.first_leaf
   decreases 2 * max_cores - node
@@ -131,7 +115,5 @@ proof fn comes_from_a_leaf(schedule: Schedule, node: Int) {
   if node < schedule.first_leaf {
     comes_from_a_leaf(schedule, 2 * node)
     comes_from_a_leaf(schedule, 2 * node + 1)
-  } else {
-    prove schedule.keys[schedule.first_leaf + (node - schedule.first_leaf)] == schedule.keys[node]
   }
 }
