@@ -114,9 +114,8 @@ pub fn Machine.new(programs: [Program], core_count: CoreCount, config: Config) -
 pub fn Machine.run(edit self) {
   proved require @is_in_step()
   claim if succeeds {
-    @is_in_step() and every id, each in @cores {
-      @schedule.due(id) is none or each.clock >= @config.max_cycles
-    }
+    @is_in_step()
+      and every id, each in @cores { @is_at_halt(id) or each.clock >= @config.max_cycles }
   }
 
   while @schedule.next() is some(turn) and turn.cycle < @config.max_cycles {

@@ -92,11 +92,17 @@ spec fn Machine.has_charged_only(self, was: Machine, cause: Cause, address: Addr
   }
 }
 
+spec fn Machine.is_at_halt(self, id: Int) -> Bool {
+  @cores.get(id) is some(each)
+    and @program_of.get(id) is some(dealt)
+    and @programs.get(dealt)?.code.get(each.pc)?.op is some(:halt)
+}
+
 // Whether the schedule has the core down for the cycle on its own clock, or else it has halted.
 spec fn Machine.is_scheduled(self, id: Int) -> Bool {
   0 <= id < @cores.size and match @schedule.due(id) {
     some(cycle) => cycle == @cores[id].clock
-    none => not @cores[id].is_in_transaction()
+    none => not @cores[id].is_in_transaction() and @is_at_halt(id)
   }
 }
 
