@@ -78,7 +78,7 @@ and within a cycle the lower core goes first.
 - **Conflicts.** Two accesses to one line conflict if either is a write, and that's settled at the
   second one. The older transaction survives. An access from outside a transaction always wins.
 - **Age** is the cycle of the first `begin`. After an abort, each `begin` is a retry and keeps that
-  age, until the core runs `commit` or `giveup`.
+  age, until the core runs `commit` or `giveup`. In a tie, the lower core is the older.
 - **An abort** drops the writes, restores the registers, puts its cause in the one that `begin`
   named, and jumps to the handler. The cause is 1 for a conflict with an older transaction, 2 for an
   access from outside one, 3 or 4 for a full read or write table, and 5 + 256x for `abort x`.
@@ -116,22 +116,50 @@ four of x. Numbers are little-endian, and unused fields are zero.
 
 ## What's proved, and what's only tested
 
-Proved:
-- A transaction's instructions leave shared memory alone, apart from `commit`, which makes every
-  word what the transaction saw. An abort drops all of its writes. Looking up a word gives shared
-  memory's value or the core's own write, never another core's. That `load` and `store` pass the
-  right values to and from there is only tested.
-- A transaction's access never disturbs an older one. If it fits in its table, it loses exactly
-  when a transaction that it conflicts with is older, and otherwise all of those are aborted.
-  Finding those transactions, and giving out ages in order, are only tested.
-- Once a transaction has an age, only `commit` and `giveup` can change it.
-- An abort restores every register to its value at `begin`, except the one that gets the cause.
-- An instruction's bytes read back as that instruction.
+These are proved of the accesses, `begin`, `commit`, `abort` and `giveup`, for any program, number
+of cores and options. The claims start at `Machine.execute` in src/machine.stet, and
+src/machine_rules.stet has their terms. A conflict is judged by the cores' own tables.
 
-Checked on every access as it runs: no table grows past its size, and no write or transactional
+- **All or none.** A transaction's instructions leave shared memory alone, apart from `commit`,
+  which makes every word what the transaction saw. A core sees its own writes and never another's
+  pending ones, and an abort drops them all.
+- **No update is lost.** Each access of a transaction puts its line in a table. Until the
+  transaction ends, the line stays there, and none of its words changes in shared memory.
+- **The older survives.** A transaction's instruction never disturbs an older one. An access that
+  fits in its table loses exactly when it conflicts with an older transaction. Otherwise it aborts
+  all that it conflicts with, as a plain access always does, and nobody else.
+- **Ages.** An age is the cycle of the first `begin`, and only that core's `commit` or `giveup` ends
+  it. The one that began earlier is the older, and of any two, exactly one is.
+- **Aborts.** An aborted core is at its handler, with the right cause in its cause register, and
+  every other register as it was at `begin`.
+- **Overflow.** A transaction is rolled back for it exactly when it needs a new entry in a full
+  table. No table outgrows its size, or has an entry twice.
+- **Accesses.** `load`, `store`, `swap`, `xadd` and `cas` put the values given above in their
+  register and their word, and change no other register or word for that core.
+- **Order.** The next core to go is the one with the earliest clock, and the lowest in a tie. A run
+  that has no fault only stops when each core has halted or reached `--max-cycles`. These
+  instructions fault exactly as NOTES.md says.
+- **Counts.** Each commit, give-up and abort is counted once, on its own core. When a transaction
+  ends, all of its cycles become committed or wasted. No cycle is counted twice, and no count of
+  cycles is negative, even "other". Aborts and wasted cycles have the same totals by core, by cause
+  and, apart from `abort` instructions, by address. An abort is charged to its own cause, and to the
+  address of the access behind it.
+
+It's also proved that an instruction's bytes read back as that instruction.
+
+The proofs are about calls that return. They don't rule out a panic, such as an index out of range,
+and they stop short of these, which are only tested:
+
+- **Running ahead.** For speed, a core runs ahead by itself through its other instructions. That it
+  stops at each of the instructions above and at a division by zero, and that the result is the same
+  as going cycle by cycle, are tested. Random programs are run both that way and on a plain model
+  (src/model.tests), and have to end with the same registers, memory, counts and printed numbers.
+- **Fetching an instruction and its operand,** arithmetic, jumps and the state that a machine starts
+  in.
+- **Timing:** what each instruction costs, the caches, and which cycles count as paused.
+- **The report's text:** adding up the cores, the shares, and ranking the addresses.
+- **The rest of the command:** `compare`, the options, the assembler and the opcodes' numbers.
+- **The examples,** including that their fallback lock loses no sale. That's the byte program's job.
+
+Every access also checks, as it runs, that its table has room, and that no write or transactional
 read goes ahead while a conflicting transaction is on record.
-
-The rest is only tested, including that no update is lost, the timing, the report's numbers and the
-assembler. For speed, cores run ahead of each other between their shared accesses. Random programs
-are run both that way and on a plain model that goes cycle by cycle (src/model.tests), and have to
-end with the same registers, memory and counts.
