@@ -126,8 +126,8 @@ src/machine_rules.stet has their terms. A conflict is judged by the cores' own t
 - **No update is lost.** Each access of a transaction puts its line in a table. Until the
   transaction ends, the line stays there, and none of its words changes in shared memory.
 - **The older survives.** A transaction's instruction never disturbs an older one. An access that
-  fits in its table loses exactly when it conflicts with an older transaction. Otherwise it aborts
-  all that it conflicts with, as a plain access always does, and nobody else.
+  fits in its table loses exactly when it conflicts with an older transaction. If it wins, it
+  aborts all that it conflicts with, as a plain access always does, and nobody else.
 - **Ages.** An age is the cycle of the first `begin`, and only that core's `commit` or `giveup` ends
   it. The one that began earlier is the older, and of any two, exactly one is.
 - **Aborts.** An aborted core is at its handler, with the right cause in its cause register, and
