@@ -158,6 +158,17 @@ test "a run that reaches its limit is still reported, and exits with 3" with sce
   })
 }
 
+test "a program that halts after exactly --max-cycles has finished" with scenarios {
+  with_tool(() => {
+    write_program("p.bin", "work 100\nhalt")
+    unlimited = run_command("run p.bin")
+    expect unlimited.stdout.starts_with("1 core halted after 100 cycles.\n")
+    expect run_command("run p.bin --max-cycles 100") == unlimited
+    expect run_command("compare p.bin p.bin --max-cycles 100") == run_command("compare p.bin p.bin")
+    expect run_command("run p.bin --max-cycles 99").exit_code == 3
+  })
+}
+
 test "--set replaces the value of a param, and of nothing else" with scenarios {
   with_tool(() => {
     write_program("p.bin", "set r1, 3\nset r3, r1\nparam r1, 5\nparam r2, 6\nhalt")
