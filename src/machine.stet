@@ -68,6 +68,7 @@ pub type Machine {
   claim @cores.size <= core_set.max_cores and @memory.core_count() == @cores.size
   claim @memory.geometry == @config.geometry
   claim every id, each in @cores { each.id == id }
+  claim every id in @cores.size..core_set.max_cores { @schedule.due(id) is none }
 
   // No two transactions share an age: of any two, exactly one is the older.
   claim every j, second in @cores {
@@ -118,6 +119,9 @@ pub fn Machine.run(edit self) {
       and every id, each in @cores { @is_at_halt(id) or each.clock >= @config.max_cycles }
   }
 
+  // It counts as finished exactly when every core got to its `halt` within the limit.
+  claim if succeeds { @has_halted() == every id in 0..@cores.size { @has_finished(id) } }
+
   while @schedule.next() is some(turn) and turn.cycle < @config.max_cycles {
     invariant @is_in_step()
 
@@ -135,6 +139,11 @@ pub fn Machine.run(edit self) {
       @cores[id].run_alone(@programs[@program_of[id]].code, horizon)
       @schedule.put(id, @cores[id].clock)
     }
+  }
+
+  // If any core is left, the earliest of them is one that didn't finish.
+  prove if @schedule.next() is some(turn) {
+    turn.core < @cores.size and not @has_finished(turn.core)
   }
 }
 

@@ -98,11 +98,19 @@ spec fn Machine.is_at_halt(self, id: Int) -> Bool {
     and @programs.get(dealt)?.code.get(each.pc)?.op is some(:halt)
 }
 
+// Whether the core has got to a `halt` that isn't a fault, in no more cycles than the limit allows.
+spec fn Machine.has_finished(self, id: Int) -> Bool {
+  @cores.get(id) is some(each)
+    and @is_at_halt(id)
+    and not each.is_in_transaction()
+    and each.clock <= @config.max_cycles
+}
+
 // Whether the schedule has the core down for the cycle on its own clock, or else it has halted.
 spec fn Machine.is_scheduled(self, id: Int) -> Bool {
   0 <= id < @cores.size and match @schedule.due(id) {
     some(cycle) => cycle == @cores[id].clock
-    none => not @cores[id].is_in_transaction() and @is_at_halt(id)
+    none => @has_finished(id)
   }
 }
 
