@@ -65,7 +65,7 @@ outside a transaction. An abort is charged to the address of the access that cau
 | `list PROGRAM` | Prints a byte program as assembly text |
 
 Each takes `--help`. The exit code is 1 for a mistake in a program, 2 for a bad option or file, and
-3 if a run reached `--max-cycles`.
+3 if a run needed more than `--max-cycles`.
 
 ## The machine
 
@@ -82,10 +82,10 @@ and within a cycle the lower core goes first.
 - **An abort** drops the writes, restores the registers, puts its cause in the one that `begin`
   named, and jumps to the handler. The cause is 1 for a conflict with an older transaction, 2 for an
   access from outside one, 3 or 4 for a full read or write table, and 5 + 256x for `abort x`.
-- **Time.** An instruction takes 1 cycle, `begin` and `commit` 4, a rollback 20 (`--abort-cycles`)
-  and a cache miss 30 (`--miss-cycles`). A read misses unless the core has a copy of the line, and a
-  write unless it has the only one. Caches never fill, and misses don't queue behind each other, so
-  a contended line is cheaper here than on a real chip.
+- **Time.** An instruction takes 1 cycle, `halt` none, `begin` and `commit` 4, a rollback 20
+  (`--abort-cycles`) and a cache miss 30 (`--miss-cycles`). A read misses unless the core has a copy
+  of the line, and a write unless it has the only one. Caches never fill, and misses don't queue
+  behind each other, so a contended line is cheaper here than on a real chip.
 
 ### Instructions
 
@@ -136,9 +136,10 @@ src/machine_rules.stet has their terms. A conflict is judged by the cores' own t
   table. No table outgrows its size, or has an entry twice.
 - **Accesses.** `load`, `store`, `swap`, `xadd` and `cas` put the values given above in their
   register and their word, and change no other register or word for that core.
-- **Order.** The next core to go is the one with the earliest clock, and the lowest in a tie. A run
-  that has no fault only stops when each core has halted or reached `--max-cycles`. These
+- **Order.** The next core to go is the one with the earliest clock, and the lowest in a tie. These
   instructions fault exactly as NOTES.md says.
+- **The end.** A run that has no fault only stops when each core has halted or reached
+  `--max-cycles`. It counts as finished exactly when every core got to its `halt` within that limit.
 - **Counts.** Each commit, give-up and abort is counted once, on its own core. When a transaction
   ends, all of its cycles become committed or wasted. No cycle is counted twice, and no count of
   cycles is negative, even "other". Aborts and wasted cycles have the same totals by core, by cause

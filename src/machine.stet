@@ -32,7 +32,7 @@ pub data Config {
   geometry: Geometry = Geometry {},
   miss_cycles: Delay = default_miss_cycles,
   abort_cycles: Delay = default_abort_cycles,
-  max_cycles: CycleLimit = end_of_time,  // No instruction starts in this cycle or after it.
+  max_cycles: CycleLimit = end_of_time,  // From this cycle on, nothing that takes time starts.
 }
 
 // The aborts that were charged to one address or one cause, and the cycles that they wasted.
@@ -120,14 +120,23 @@ pub fn Machine.run(edit self) {
   }
 
   // It counts as finished exactly when every core got to its `halt` within the limit.
-  claim if succeeds { @has_halted() == every id in 0..@cores.size { @has_finished(id) } }
+  claim if succeeds {
+    @has_halted() == every id in 0..@cores.size { @has_finished(id) }
+  }
 
-  while @schedule.next() is some(turn) and turn.cycle < @config.max_cycles {
+  while @schedule.next() is some(turn) and turn.cycle <= @config.max_cycles {
     invariant @is_in_step()
 
     id = turn.core
     pc = @cores[id].pc
     instruction = @programs[@program_of[id]].code[pc]
+
+    // Halting takes no time, so it's all that a core can still do at the limit itself.
+    if turn.cycle == @config.max_cycles
+        and (instruction.op is not :halt or @cores[id].is_in_transaction()) {
+      break
+    }
+
     @execute(id, instruction) catch mistake {
       fail Fault { core: id, cycle: turn.cycle, pc, instruction, mistake }
     }

@@ -125,3 +125,15 @@ test "the limit on cycles stops a program that never halts" {
   machine = run_with(["spin: jump spin", "halt"], Config { max_cycles: 2000 })
   expect not machine.has_halted() and machine.elapsed() == 2000
 }
+
+test "at the limit itself, a core can halt and do nothing else" {
+  config = Config { max_cycles: 100 }
+  other = each(
+    "set r1, 1 | work 99 | store r1, [0] | halt",
+    "work 100 | commit | halt",
+    "begin r1, 0 | work 96 | halt",
+  )
+  machine = run_with(["work 100 | halt", other], config)
+  expect not machine.has_halted() and machine.elapsed() == 100 and machine.memory.words[0] == 0
+  expect run_with(["work 100 | halt", "work 100 | halt"], config).has_halted()
+}

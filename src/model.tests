@@ -56,6 +56,12 @@ pub fn run(codes: [List<Instruction>], core_count: Int, config: Config) -> Model
     model.now += 1
   }
 
+  // A core that has only its halt left needs no more cycles.
+  for edit core in model.cores {
+    is_idle = core.busy_until <= config.max_cycles and core.attempt is none
+    if is_idle and core.code[core.pc].op is :halt { core.has_halted = true }
+  }
+
   model
 }
 
