@@ -1,0 +1,19 @@
+#!/bin/sh
+# Tests on real threads that compare reports a fault without waiting for the runs after it.
+set -eu
+
+# With r1=0 it faults, once the other runs have had time to start. Otherwise it never halts.
+cat > p.s <<'END'
+        param r1, 0
+count:  add r2, r2, 1
+        jlt r2, 5000000, count
+        div r2, r2, r1
+spin:   jump spin
+END
+"$PROGRAM" asm p.s -o p.bin
+
+code=0
+timeout 30 "$PROGRAM" compare p.bin p.bin --cores 1 --vary r1=0,1,2,3,4 > out 2> err || code=$?
+[ "$code" = 1 ] || { echo "expected exit code 1, but got $code: $(cat err)"; exit 1; }
+[ ! -s out ]
+grep -qF 'p.bin with --cores 1 --set r1=0: core 0, cycle 10000001, instruction 3' err
