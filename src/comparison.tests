@@ -55,3 +55,49 @@ test "a fault names the run that it was in" {
 }
 
 expect Times { baseline: 0, challenger: 0 }.speedup() == "-"
+
+// What one run does, which its param chooses.
+table Fate    | param: u32 {
+  halts       | 0
+  never_halts | 1
+  faults_soon | 2
+  faults_late | 3
+}
+
+type Fates = List<Fate> where 1 <= it.size <= 6
+
+const fated = """
+  param r1, 0
+  jeq r1, 0, end
+  spin: jeq r1, 1, spin
+  jeq r1, 2, fault
+  count: xadd r3, [0]
+  add r2, r2, 1
+  jlt r2, 20000, count
+  fault: commit
+  end: halt
+  """
+
+test "the first fault in the table ends a comparison, whatever the later runs would do" (
+  fates: Fates,
+) {
+  // A plain loop would stop at this run. If it never halts, there's no answer to wait for.
+  first = fates.first_where(fate => fate is not :halts)
+  if first is some(:never_halts) { return }
+
+  plan = Plan {
+    ..plan_with(fates.map(fate => fate.param)),
+    baseline: contender("a", "halt"),
+    challenger: contender("b", fated),
+    core_counts: [1],
+  }
+
+  simulate(only: [], () => {
+    compared = compare(plan) catch fault {
+      expect first is some(fate) and fault.param?.value == fate.param
+      return
+    }
+
+    expect first is none and compared.is_complete()
+  })
+}
