@@ -1,10 +1,13 @@
 // Times two programs on machines of several sizes, to show where one overtakes the other.
-import parallel
+import cores
 import ./core_set { CoreCount }
 import ./isa { Register }
 import ./machine { Config, Fault, Machine }
 import ./program { Program }
 import ./report
+
+// How often a run asks whether it's still wanted. This many turns take some milliseconds at most.
+const default_turns_per_check = 4096
 
 pub data Contender { name: Text, program: Program }
 
@@ -17,6 +20,7 @@ pub data Plan {
   core_counts: List<CoreCount>,
   rows: List<Param?>,  // A row of none runs the programs as they are.
   config: Config,
+  turns_per_check: Size = default_turns_per_check,
 }
 
 // The cycles that each program took, or none if it reached the limit.
@@ -36,23 +40,62 @@ pub RunFault is Shown {
 
 fn Param.label(self) -> Text { "r{@register}={@value}" }
 
-// The runs are independent, so they're spread over the host's threads.
-pub fn compare(take plan: Plan) -> Comparison {
-  cells = plan.rows.flat_map(param => plan.core_counts.map(core_count => (param, core_count)))
-  times = parallel.map(cells, ((param, core_count)) => Times {
-    baseline: time(plan.baseline, param, core_count, plan.config),
-    challenger: time(plan.challenger, param, core_count, plan.config),
-  })
+// The fault in the earliest cell so far, which the threads share. Earlier cells don't stop for it,
+// so the one that's left at the end doesn't depend on which thread was quicker.
+type FirstFault { found: (Size, RunFault)? = none }
 
-  Comparison { plan, times }
+locked port Faults = FirstFault { record, is_wanted, first }
+
+fn FirstFault.record(edit self, cell: Size, take fault: RunFault) {
+  if @is_wanted(cell) { @found = (cell, fault) }
 }
 
-fn time(contender: Contender, param: Param?, core_count: CoreCount, config: Config) -> Int? {
+// Returns false once this cell or an earlier one has had a fault.
+fn FirstFault.is_wanted(self, cell: Size) -> Bool {
+  if @found is some((faulted, _)) { cell < faulted } else { true }
+}
+
+fn FirstFault.first(self) -> RunFault? { @found.map(((_, fault)) => fault) }
+
+// One place in the table. They're numbered row by row.
+data Cell { number: Size, param: Param?, core_count: CoreCount }
+
+// The runs are independent, so they're spread over the host's threads. Fails with the first
+// RunFault in the table's order.
+pub fn compare(take plan: Plan) -> Comparison {
+  var cells = List<Cell>()
+  for param in plan.rows {
+    for core_count in plan.core_counts {
+      cells.push(Cell { number: cells.size, param, core_count })
+    }
+  }
+
+  with Faults = FirstFault {} {
+    times = cores.map(cells, cell => Times {
+      baseline: time(plan.baseline, cell, plan),
+      challenger: time(plan.challenger, cell, plan),
+    })
+
+    if Faults.first() is some(fault) { fail fault }
+    Comparison { plan, times }
+  }
+}
+
+// Returns none if the run reaches the limit. It also does after a fault, when no table is printed.
+fn time(contender: Contender, cell: Cell, plan: Plan) -> Int? {
+  Cell { number, param, core_count } = cell
   var adjusted = copy contender.program
   if param is some(given) { adjusted.set_param(given.register, given.value) }
-  var emulated = Machine.new([adjusted], core_count, config)
-  emulated.run() catch fault {
-    fail RunFault { name: contender.name, core_count, param, fault }
+  var emulated = Machine.new([adjusted], core_count, plan.config)
+  while Faults.is_wanted(number) {
+    invariant emulated.is_in_step()
+
+    goes_on = emulated.take_turns(plan.turns_per_check) catch fault {
+      Faults.record(number, RunFault { name: contender.name, core_count, param, fault })
+      return none
+    }
+
+    if not goes_on { break }
   }
 
   if emulated.has_halted() { emulated.elapsed() } else { none }

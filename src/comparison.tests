@@ -73,7 +73,7 @@ const fated = """
   jeq r1, 2, fault
   count: xadd r3, [0]
   add r2, r2, 1
-  jlt r2, 20000, count
+  jlt r2, 20, count
   fault: commit
   end: halt
   """
@@ -90,6 +90,7 @@ test "the first fault in the table ends a comparison, whatever the later runs wo
     baseline: contender("a", "halt"),
     challenger: contender("b", fated),
     core_counts: [1],
+    turns_per_check: 4,
   }
 
   simulate(only: [], () => {

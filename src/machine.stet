@@ -114,46 +114,59 @@ pub fn Machine.new(programs: [Program], core_count: CoreCount, config: Config) -
 // Runs until every core has halted or reached the limit on cycles. Fails with a Fault.
 pub fn Machine.run(edit self) {
   proved require @is_in_step()
-  claim if succeeds {
-    @is_in_step()
-      and every id, each in @cores { @is_at_halt(id) or each.clock >= @config.max_cycles }
-  }
+  claim if succeeds { @is_in_step() and @is_over() }
 
-  // It counts as finished exactly when every core got to its `halt` within the limit.
-  claim if succeeds {
-    @has_halted() == every id in 0..@cores.size { @has_finished(id) }
+  while @take_turns(Int.max_value()) {
+    invariant @is_in_step()
   }
+}
 
-  while @schedule.next() is some(turn) and turn.cycle <= @config.max_cycles {
+// The same, but it breaks off after `count` turns. Returns false if the run is over.
+pub fn Machine.take_turns(edit self, count: Int) -> Bool {
+  proved require @is_in_step()
+  claim if succeeds { @is_in_step() and (result or @is_over()) }
+
+  for _ in 0..count {
     invariant @is_in_step()
 
-    id = turn.core
-    pc = @cores[id].pc
-    instruction = @programs[@program_of[id]].code[pc]
+    if not @take_turn() { return false }
+  }
 
-    // Halting takes no time, so it's all that a core can still do at the limit itself.
-    if turn.cycle == @config.max_cycles
-        and (instruction.op is not :halt or @cores[id].is_in_transaction()) {
-      break
-    }
+  true
+}
 
-    @execute(id, instruction) catch mistake {
-      fail Fault { core: id, cycle: turn.cycle, pc, instruction, mistake }
-    }
+// Lets the next core go, or returns false if the run is over.
+inline fn Machine.take_turn(edit self) -> Bool {
+  proved require @is_in_step()
+  claim if succeeds { @is_in_step() and (result or @is_over()) }
 
-    if instruction.op is :halt {
-      @schedule.remove(id)
-    } else {
-      horizon = min(turn.cycle + run_ahead_cycles, @config.max_cycles)
-      @cores[id].run_alone(@programs[@program_of[id]].code, horizon)
-      @schedule.put(id, @cores[id].clock)
+  turn = @schedule.next() else return false
+  id = turn.core
+  pc = @cores[id].pc
+  instruction = @programs[@program_of[id]].code[pc]
+
+  // Halting takes no time, so it's all that a core can still do at the limit itself.
+  if turn.cycle >= @config.max_cycles {
+    can_halt = instruction.op is :halt and not @cores[id].is_in_transaction()
+    if turn.cycle > @config.max_cycles or not can_halt {
+      prove not @has_finished(id)
+      return false
     }
   }
 
-  // If any core is left, the earliest of them is one that didn't finish.
-  prove if @schedule.next() is some(turn) {
-    turn.core < @cores.size and not @has_finished(turn.core)
+  @execute(id, instruction) catch mistake {
+    fail Fault { core: id, cycle: turn.cycle, pc, instruction, mistake }
   }
+
+  if instruction.op is :halt {
+    @schedule.remove(id)
+  } else {
+    horizon = min(turn.cycle + run_ahead_cycles, @config.max_cycles)
+    @cores[id].run_alone(@programs[@program_of[id]].code, horizon)
+    @schedule.put(id, @cores[id].clock)
+  }
+
+  true
 }
 
 pub fn Machine.has_halted(self) -> Bool { @schedule.next() is none }

@@ -106,6 +106,13 @@ spec fn Machine.has_finished(self, id: Int) -> Bool {
     and each.clock <= @config.max_cycles
 }
 
+// What holds at the end of a run. Each core has halted or reached the limit, and the run counts as
+// finished exactly when every core got to its `halt` within the limit.
+pub spec fn Machine.is_over(self) -> Bool {
+  (every id, each in @cores { @is_at_halt(id) or each.clock >= @config.max_cycles })
+    and @has_halted() == every id in 0..@cores.size { @has_finished(id) }
+}
+
 // Whether the schedule has the core down for the cycle on its own clock, or else it has halted.
 spec fn Machine.is_scheduled(self, id: Int) -> Bool {
   0 <= id < @cores.size and match @schedule.due(id) {

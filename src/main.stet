@@ -1,4 +1,4 @@
-// htm: the command line, the files and the exit codes. The other modules use no ports.
+// htm: the command line, the files and the exit codes. The other modules do no input or output.
 import cli
 import io
 import system
