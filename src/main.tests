@@ -206,3 +206,11 @@ test "compare prints a table, and checks its lists" with scenarios {
     }
   })
 }
+
+test "a second --vary is refused, since a table can only show one" with scenarios {
+  with_tool(() => {
+    write_program("p.bin", "param r1, 100\nparam r2, 100\nwork r1\nwork r2\nhalt")
+    expect run_command("compare p.bin p.bin --vary r1=5 --vary r2=1,2")
+      == CommandResult { exit_code: 2, stderr: "htm: --vary was given twice (see --help)\n" }
+  })
+}
