@@ -36,5 +36,6 @@
   transaction are counted as "other". Without the option, a run stops at 10^15 cycles.
 - Addresses with equally many aborts are listed lowest first.
 - `--set` and `--vary` refuse a register that no program has a `param` for. `--vary` overrides `--set`.
+- An option that's given twice is refused, apart from `--set`, where a register's last value wins.
 - A fault ends `compare` with no table. If several runs would fault, it names the first in the table.
 - `compare` only times the two programs. It doesn't check that they compute the same thing.

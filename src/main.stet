@@ -190,7 +190,7 @@ fn complain(exit_code: u8, message: Str) -> u8 {
 }
 
 fn main() -> u8 {
-  command = cli.read<Command>("htm") catch e { return cli.report(e) }
+  command = cli.read<Command>("htm", reject_repeats: true) catch e { return cli.report(e) }
   perform(command) catch e {
     return match e {
       Failure(:bad_program(message)) => complain(1, message)

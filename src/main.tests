@@ -214,3 +214,15 @@ test "a second --vary is refused, since a table can only show one" with scenario
       == CommandResult { exit_code: 2, stderr: "htm: --vary was given twice (see --help)\n" }
   })
 }
+
+test "only --set can be repeated" with scenarios {
+  with_tool(() => {
+    write_program("p.bin", "param r1, 0\nparam r2, 0\nhalt")
+    expect run_command("run p.bin --dump --set r1=1 --set r2=2 --set r1=3").stdout
+      .contains("core 0: r1=3 r2=2\n")
+    command = each("run p.bin", "compare p.bin p.bin")
+    option = each("--cores", "--miss-cycles")
+    expect run_command("{command} {option} 2 {option} 4")
+      == CommandResult { exit_code: 2, stderr: "htm: {option} was given twice (see --help)\n" }
+  })
+}
