@@ -13,6 +13,11 @@ cmp long.bin listed.bin
 "$PROGRAM" run long.bin --cores 64 > out
 expect_line '64 cores halted after 65,535 cycles.'
 
+# A label isn't an instruction, so one more of those still fits.
+{ cat long.s; echo end:; } > labeled.s
+"$PROGRAM" asm labeled.s -o labeled.bin
+cmp long.bin labeled.bin
+
 echo halt >> long.s
 if "$PROGRAM" asm long.s -o too-long.bin 2> out; then exit 1; fi
 expect_line 'htm: long.s:65537: a program can have at most 65536 instructions'
