@@ -57,3 +57,16 @@ test "a listing assembles to the same program" (body: List<Instruction>) {
   code = body.map(each => tidied(each, body.size + 1)) + [Instruction { op: :halt }]
   expect assemble(Program.new(code).listing()).code == code
 }
+
+test "only instructions count toward the limit, and the first one too many is blamed" {
+  set_time_limit(120s)
+  size = each(65_535, 65_536, 65_537, 65_540)
+  ending = each("", "end:", "last = 1\n; done")
+  source = "start: jump last_one\n{"halt\n".repeat(size - 2)}last_one: halt\n{ending}"
+  expect complaint(source)
+    == if size <= 65_536 {
+      "accepted"
+    } else {
+      "65537: a program can have at most 65536 instructions"
+    }
+}
