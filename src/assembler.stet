@@ -22,7 +22,12 @@ pub fn assemble(source: Str) -> Program {
       fail BadSource { line_number, message: e.message }
     }
 
-    if not text.is_empty() { statements.push(Statement { line_number, text }) }
+    if text.is_empty() { continue }
+    if statements.size == program.max_instructions {
+      fail BadSource { line_number, message: "{program.BadProgram.too_long}" }
+    }
+
+    statements.push(Statement { line_number, text })
   }
 
   var code = List<Instruction>()
@@ -48,8 +53,7 @@ fn define_names(edit names: Names, line: Str, next_instruction: Size) -> Str {
   }
 
   (label, some(rest)) = line.cut(':') else return line.trim()
-  number = u16.of(next_instruction) else fail Mistake { message: "{program.BadProgram.too_long}" }
-  define(edit names, label.trim(), number)
+  define(edit names, label.trim(), u32(next_instruction))
   rest.trim()
 }
 
