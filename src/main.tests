@@ -2,6 +2,8 @@
 import server/scenarios { CommandResult, read_file, read_file_bytes, run_command, write_file }
 import ./assembler
 
+const transactions: [u8] = embed "../examples/transactions.s"
+
 fn with_tool(scene: fn()) { scenarios.run(main, autostart: false, scene) }
 
 test "list prints a byte program" with scenarios {
@@ -224,5 +226,20 @@ test "only --set can be repeated" with scenarios {
     option = each("--cores", "--miss-cycles")
     expect run_command("{command} {option} 2 {option} 4")
       == CommandResult { exit_code: 2, stderr: "htm: {option} was given twice (see --help)\n" }
+  })
+}
+
+// `stet test --thorough` also damages these two files, and checks that nothing panics.
+test "a real source and a real byte program go through every command" with scenarios {
+  with_tool(() => {
+    write_file("p.s", transactions)
+    write_program("p.bin", transactions.utf8_lossy())
+    expect run_command("asm p.s -o again.bin") == CommandResult {}
+    expect read_file_bytes("again.bin") == read_file_bytes("p.bin")
+    expect run_command("list p.bin").stdout.starts_with("param r15, 1000 ")
+
+    options = "--cores 3 --set r15=2 --max-cycles 5000"
+    expect run_command("run p.bin {options}").stdout.contains("\ncommits   6\n")
+    expect run_command("compare p.bin p.bin {options}").stdout.ends_with("speedup  1.00x\n")
   })
 }
