@@ -88,8 +88,6 @@ fn time(contender: Contender, cell: Cell, plan: Plan) -> Int? {
   if param is some(given) { adjusted.set_param(given.register, given.value) }
   var emulated = Machine.new([adjusted], core_count, plan.config)
   while Faults.is_wanted(number) {
-    invariant emulated.is_in_step()
-
     goes_on = emulated.take_turns(plan.turns_per_check) catch fault {
       Faults.record(number, RunFault { name: contender.name, core_count, param, fault })
       return none

@@ -116,9 +116,7 @@ pub fn Machine.run(edit self) {
   proved require @is_in_step()
   claim if succeeds { @is_in_step() and @is_over() }
 
-  while @take_turns(Int.max_value()) {
-    invariant @is_in_step()
-  }
+  while @take_turns(Int.max_value()) {}
 }
 
 // The same, but it breaks off after `count` turns. Returns false if the run is over.
@@ -127,8 +125,6 @@ pub fn Machine.take_turns(edit self, count: Int) -> Bool {
   claim if succeeds { @is_in_step() and (result or @is_over()) }
 
   for _ in 0..count {
-    invariant @is_in_step()
-
     if not @take_turn() { return false }
   }
 
@@ -149,7 +145,7 @@ inline fn Machine.take_turn(edit self) -> Bool {
   if turn.cycle >= @config.max_cycles {
     can_halt = instruction.op is :halt and not @cores[id].is_in_transaction()
     if turn.cycle > @config.max_cycles or not can_halt {
-      prove not @has_finished(id)
+      prove not @has_finished(id)  // This core shows that the run is unfinished.
       return false
     }
   }
