@@ -6,11 +6,18 @@
   `giveup` on its way to the fallback lock.
 - **Who wins between a transaction and a plain access?** The spec only ranks transactions. A plain
   access can't be rolled back, so it always wins, even against the oldest transaction. That's also
-  what lets a fallback lock shut transactions out.
+  what lets a fallback lock shut transactions out. But a core that polls any word of a line can keep
+  a transaction that writes that line from ever committing.
 - **Whose job is the fallback lock?** The spec says that failures "lead the program" to it, so it's
   the byte program's. The machine has no retry limit and no lock of its own.
 - **What do things cost?** The spec gives no timings, and they decide which side wins. The ones in
   README.md are invented, and the main ones are options.
+- **Should the default limit be lower?** Without `--max-cycles`, a program that never halts can
+  run for weeks, and prints nothing if it's killed. A lower default would give a report, but would
+  also cut off long runs that do end.
+- **Should `compare` check the results?** It only times the two programs, so one that loses sales
+  can be marked as the winner. It could compare their final memory, but two correct programs may
+  leave different words behind. For now, `run --dump` is the way to check.
 
 ## Rules that must always hold
 1. Other cores see all of a transaction's writes or none.
@@ -31,11 +38,11 @@
 - An access that overflows a table, or loses to an older transaction, isn't made. It aborts nobody
   else, and moves no line between caches.
 - An abort interrupts whatever its core is doing, even a long `work`, and leaves the caches alone.
+- The cause register has room for only the low 24 bits of `abort`'s operand.
 - A give-up is only counted if there was an aborted transaction to give up.
 - At `--max-cycles`, an instruction that has started is counted in full, and the cycles of an open
   transaction are counted as "other". Without the option, a run stops at 10^15 cycles.
 - Addresses with equally many aborts are listed lowest first.
 - `--set` and `--vary` refuse a register that no program has a `param` for. `--vary` overrides `--set`.
 - An option that's given twice is refused, apart from `--set`, where a register's last value wins.
-- A fault ends `compare` with no table. If several runs would fault, it names the first in the table.
-- `compare` only times the two programs. It doesn't check that they compute the same thing.
+- A fault ends `compare` with no table. If several runs would fault, it names the first, by rows.

@@ -156,8 +156,10 @@ and they stop short of these, which are only tested:
   as going cycle by cycle, are tested. Random programs are run both that way and on a plain model
   (src/model.tests), and have to end with the same registers, memory, counts and printed numbers.
 - **Fetching an instruction and its operand,** arithmetic, jumps and the state that a machine starts
-  in.
-- **Timing:** what each instruction costs, the caches, and which cycles count as paused.
+  in. Also that `begin`, `commit` and `giveup` keep the registers, and go on to the next
+  instruction.
+- **Timing:** what each instruction costs, the caches, which cycles count as paused, and that a run
+  goes no further than `--max-cycles`.
 - **The report's text:** adding up the cores, the shares, and ranking the addresses.
 - **The rest of the command:** `compare`, the options, the assembler and the opcodes' numbers.
 - **The examples,** including that their fallback lock loses no sale. That's the byte program's job.
