@@ -65,7 +65,8 @@ outside a transaction. An abort is charged to the address of the access that cau
 | `list PROGRAM` | Prints a byte program as assembly text |
 
 Each takes `--help`. The exit code is 1 for a mistake in a program, 2 for a bad option or file, and
-3 if a run needed more than `--max-cycles`.
+3 if a run needed more than `--max-cycles`. That's 1,000,000,000 by default, so a stuck program ends
+with a report, and it goes up to 10^15.
 
 ## The machine
 

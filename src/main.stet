@@ -11,6 +11,9 @@ import ./memory { Geometry, LineWords, TableSize }
 import ./program { Program }
 import ./report
 
+// A stuck program has to end with a report, even if nobody thought to give it a limit.
+const default_max_cycles = 1_000_000_000
+
 // Emulates a multiprocessor with hardware transactions.
 type Command =
   // run byte programs, which are dealt to the cores in turn
@@ -42,7 +45,7 @@ data Hardware {
   write_entries: TableSize = memory.default_write_entries,  // words that a transaction can write
   miss_cycles: Delay = machine.default_miss_cycles,         // cycles for a cache miss
   abort_cycles: Delay = machine.default_abort_cycles,       // cycles for a rollback
-  max_cycles: CycleLimit?,                                  // stop after this many cycles
+  max_cycles: CycleLimit = default_max_cycles,              // stop after this many cycles
 }
 
 data AsmOptions {
@@ -71,7 +74,7 @@ fn Hardware.config(self) -> Config {
     },
     miss_cycles: @miss_cycles,
     abort_cycles: @abort_cycles,
-    max_cycles: @max_cycles else machine.end_of_time,
+    max_cycles: @max_cycles,
   }
 }
 
@@ -195,7 +198,9 @@ fn main() -> u8 {
     return match e {
       Failure(:bad_program(message)) => complain(1, message)
       Failure(:bad_usage(message)) => complain(2, message)
-      Failure(:unfinished(limit)) => complain(3, "not every core halted within {limit} cycles")
+      Failure(:unfinished(limit)) => {
+        complain(3, "not every core halted within {limit} cycles. Use --max-cycles to allow more")
+      }
       io.Error(error) => complain(2, error.unquoted())
     }
   }

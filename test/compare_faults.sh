@@ -12,8 +12,10 @@ spin:   jump spin
 END
 "$PROGRAM" asm p.s -o p.bin
 
+# The default limit would end the later runs by itself, and hide a wait for them.
 code=0
-timeout 30 "$PROGRAM" compare p.bin p.bin --cores 1 --vary r1=0,1,2,3,4 > out 2> err || code=$?
+timeout 30 "$PROGRAM" compare p.bin p.bin --cores 1 --vary r1=0,1,2,3,4 \
+  --max-cycles 1000000000000000 > out 2> err || code=$?
 [ "$code" = 1 ] || { echo "expected exit code 1, but got $code: $(cat err)"; exit 1; }
 [ ! -s out ]
 grep -qF 'p.bin with --cores 1 --set r1=0: core 0, cycle 10000001, instruction 3' err

@@ -46,6 +46,6 @@ expect_line 'commits +65,536'
 printf 'again: pause 0xffffffff\njump again\n' > forever.s
 "$PROGRAM" asm forever.s -o forever.bin
 code=0
-"$PROGRAM" run forever.bin --cores 64 > out 2> err || code=$?
+"$PROGRAM" run forever.bin --cores 64 --max-cycles 1000000000000000 > out 2> err || code=$?
 [ "$code" = 3 ]
 expect_line 'paused +64,000,[0-9,]+ +100.0%'
