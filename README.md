@@ -64,9 +64,22 @@ outside a transaction. An abort is charged to the address of the access that cau
 | `asm SOURCE -o PROGRAM` | Turns assembly text into a byte program |
 | `list PROGRAM` | Prints a byte program as assembly text |
 
-Each takes `--help`. The exit code is 1 for a mistake in a program, 2 for a bad option or file, and
-3 if a run needed more than `--max-cycles`. That's 1,000,000,000 by default, so a stuck program ends
-with a report, and it goes up to 10^15.
+Each takes `--help`. The exit code is 1 for a mistake in a program, 2 for a bad option or file,
+3 if a run needed more than `--max-cycles`, and 4 if `compare` found that the results differ.
+`--max-cycles` is 1,000,000,000 by default, so a stuck program ends with a report, and it goes up to
+10^15.
+
+### Checking the results
+
+A program that loses sales can be the faster one. So in each cell where both programs halt, `compare`
+compares their final memory, but not their registers. If a word differs, the cell shows `differs` in
+place of a speedup. The whole table is still printed, and standard error names the first such cell,
+by rows, and its lowest differing word:
+
+    htm: with --cores 2 --set r3=0: word 64 is 2 after safe.bin, but 1 after racy.bin
+
+An `unfinished` cell isn't checked. The check has a limit: programs that agree may both be wrong, and
+results that depend on the order of updates may differ harmlessly.
 
 ## The machine
 

@@ -1,8 +1,10 @@
-// Times two programs on machines of several sizes, to show where one overtakes the other.
+// Times two programs on machines of several sizes, to show where one overtakes the other. A
+// speedup only means something if both did the same job, so it also compares their final memory.
 import cores
 import ./core_set { CoreCount }
 import ./isa { Register }
 import ./machine { Config, Fault, Machine }
+import ./memory { Address }
 import ./program { Program }
 import ./report
 
@@ -23,19 +25,28 @@ pub data Plan {
   turns_per_check: Size = default_turns_per_check,
 }
 
-// The cycles that each program took, or none if it reached the limit.
-data Times { baseline: Int?, challenger: Int? }
+// The cycles that each program took.
+data Times { baseline: Int, challenger: Int }
 
-pub type Comparison { plan: Plan, times: List<Times> }  // The times go row by row.
+// A word, and the value that each program left in it.
+data Difference { address: Address, baseline: u32, challenger: u32 }
+
+type Outcome = unfinished | differs(Difference) | agrees(Times)
+
+// There's an outcome for each cell.
+pub type Comparison { plan: Plan, cells: List<Cell>, outcomes: List<Outcome> }
 
 // A fault in one of the runs, with what it takes to repeat that run.
 pub data RunFault { name: Text, core_count: CoreCount, param: Param?, fault: Fault }
 
 pub RunFault is Shown {
-  fn text(self) -> Text {
-    setting = if @param is some(param) { " --set {param.label()}" } else { "" }
-    "{@name} with --cores {@core_count}{setting}: {@fault}"
-  }
+  fn text(self) -> Text { "{@name} with {run_options(@core_count, @param)}: {@fault}" }
+}
+
+// Returns the options with which `run` repeats one of a cell's runs.
+fn run_options(core_count: CoreCount, param: Param?) -> Text {
+  setting = if param is some(given) { " --set {given.label()}" } else { "" }
+  "--cores {core_count}{setting}"
 }
 
 fn Param.label(self) -> Text { "r{@register}={@value}" }
@@ -71,18 +82,18 @@ pub fn compare(take plan: Plan) -> Comparison {
   }
 
   with Faults = FirstFault {} {
-    times = cores.map(cells, cell => Times {
-      baseline: time(plan.baseline, cell, plan),
-      challenger: time(plan.challenger, cell, plan),
+    // A cell is judged at once, so that a large table doesn't keep every run's memory.
+    outcomes = cores.map(cells, cell => {
+      judge(run(plan.baseline, cell, plan), run(plan.challenger, cell, plan))
     })
 
     if Faults.first() is some(fault) { fail fault }
-    Comparison { plan, times }
+    Comparison { plan, cells, outcomes }
   }
 }
 
-// Returns none if the run reaches the limit. It also does after a fault, when no table is printed.
-fn time(contender: Contender, cell: Cell, plan: Plan) -> Int? {
+// Returns the machine as the run left it. A fault cuts the run short, but then no table is printed.
+fn run(contender: Contender, cell: Cell, plan: Plan) -> Machine {
   Cell { number, param, core_count } = cell
   var adjusted = copy contender.program
   if param is some(given) { adjusted.set_param(given.register, given.value) }
@@ -90,17 +101,44 @@ fn time(contender: Contender, cell: Cell, plan: Plan) -> Int? {
   while Faults.is_wanted(number) {
     goes_on = emulated.take_turns(plan.turns_per_check) catch fault {
       Faults.record(number, RunFault { name: contender.name, core_count, param, fault })
-      return none
+      return emulated
     }
 
     if not goes_on { break }
   }
 
-  if emulated.has_halted() { emulated.elapsed() } else { none }
+  emulated
 }
 
-pub fn Comparison.is_complete(self) -> Bool {
-  @times.all(each => each.baseline is not none and each.challenger is not none)
+fn judge(baseline: Machine, challenger: Machine) -> Outcome {
+  if not baseline.has_halted() or not challenger.has_halted() { return :unfinished }
+  for address, word in baseline.memory.words {
+    other = challenger.memory.words[address]
+    if word != other {
+      return :differs(Difference { address: Address(address), baseline: word, challenger: other })
+    }
+  }
+
+  :agrees(Times { baseline: baseline.elapsed(), challenger: challenger.elapsed() })
+}
+
+pub fn Comparison.is_complete(self) -> Bool { @outcomes.all(each => each is not :unfinished) }
+
+// Goes by rows.
+fn Comparison.first_difference(self) -> (Cell, Difference)? {
+  for at, outcome in @outcomes {
+    if outcome is :differs(difference) { return (@cells[at], difference) }
+  }
+
+  none
+}
+
+// Returns none if no cell differs.
+pub fn Comparison.describe_difference(self) -> Text? {
+  (cell, word) = try @first_difference()
+  before = "{word.baseline} after {@plan.baseline.name}"
+  after = "{word.challenger} after {@plan.challenger.name}"
+  "with {run_options(cell.core_count, cell.param)}: word {word.address} is {before}, but {after}"
 }
 
 pub fn Comparison.describe(self) -> Text {
@@ -108,7 +146,7 @@ pub fn Comparison.describe(self) -> Text {
   var rows: List<List<Text>> = [["cores"] + @plan.core_counts.map(count => "{count}")]
   for at, param in @plan.rows {
     label = param.map(given => given.label()) else "speedup"
-    rows.push([label] + @times[at * width..(at + 1) * width].map(each => each.speedup()))
+    rows.push([label] + @outcomes[at * width..(at + 1) * width].map(each => each.label()))
   }
 
   heading =
@@ -116,8 +154,16 @@ pub fn Comparison.describe(self) -> Text {
   "{heading}\n\n{report.columns(rows)}"
 }
 
+fn Outcome.label(self) -> Text {
+  match self {
+    :unfinished => "unfinished"
+    :differs(_) => "differs"
+    :agrees(times) => times.speedup()
+  }
+}
+
 fn Times.speedup(self) -> Text {
-  (some(before), some(after)) = (@baseline, @challenger) else return "unfinished"
+  (before, after) = (@baseline, @challenger)
   ratio = if after == 0 { "-" } else { "{(F64(before) / F64(after)).to_fixed(2)}x" }
   if after < before { "*{ratio}" } else { ratio }
 }

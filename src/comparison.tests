@@ -56,6 +56,30 @@ test "a fault names the run that it was in" {
 
 expect Times { baseline: 0, challenger: 0 }.speedup() == "-"
 
+fn plan_for(baseline: Str, challenger: Str) -> Plan {
+  Plan {
+    baseline: contender("a", baseline),
+    challenger: contender("b", challenger),
+    core_counts: [1],
+    rows: [none],
+    config: Config { max_cycles: 500 },
+  }
+}
+
+test "every word is checked, and no register is" {
+  address = each(0, 65_535)
+  expect compare(plan_for("set r1, 9\nstore r1, [{address}]\nhalt", "halt")).describe_difference()
+    == "with --cores 1: word {address} is 9 after a, but 0 after b"
+  expect compare(plan_for("set r1, 9\nstore r2, [{address}]\nhalt", "halt")).outcomes
+    is [:agrees(_)]
+}
+
+test "a cell isn't checked if either run is unfinished" {
+  stuck = "set r1, 9\nstore r1, [5]\nspin: jump spin"
+  comparison = compare(each(plan_for(stuck, "halt"), plan_for("halt", stuck)))
+  expect comparison.outcomes == [:unfinished] and comparison.describe_difference() is none
+}
+
 // What one run does, which its param chooses.
 table Fate    | param: u32 {
   halts       | 0

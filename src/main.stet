@@ -63,7 +63,7 @@ Hardware is cli.Cli
 AsmOptions is cli.Cli { out as "-o --out FILE" }
 
 // The ways that a command can fail, apart from an io.Error.
-type Failure = bad_program(Text) | bad_usage(Text) | unfinished(CycleLimit)
+type Failure = bad_program(Text) | bad_usage(Text) | unfinished(CycleLimit) | differs(Text)
 
 fn Hardware.config(self) -> Config {
   Config {
@@ -169,6 +169,7 @@ fn compare_programs(
   }
 
   print(compared.describe())
+  if compared.describe_difference() is some(message) { fail Failure.differs(message) }
   if not compared.is_complete() { fail Failure.unfinished(config.max_cycles) }
 }
 
@@ -201,6 +202,7 @@ fn main() -> u8 {
       Failure(:unfinished(limit)) => {
         complain(3, "not every core halted within {limit} cycles. Use --max-cycles to allow more")
       }
+      Failure(:differs(message)) => complain(4, message)
       io.Error(error) => complain(2, error.unquoted())
     }
   }

@@ -254,6 +254,55 @@ test "compare prints a table, and checks its lists" with scenarios {
   })
 }
 
+// It counts the cores in word 64 too, but loses updates when there are several.
+const racy = "load r1, [64]\nwork 10\nadd r1, r1, 1\nstore r1, [64]\nhalt"
+
+const heading = "Speedup of racy.bin over safe.bin. A * marks where it wins.\n\n"
+
+fn compare_safe_and_racy(options: Str) -> CommandResult {
+  write_program("safe.bin", safe)
+  write_program("racy.bin", racy)
+  run_command("compare safe.bin racy.bin {options}")
+}
+
+test "compare shows where the memory differs, names the first cell and exits with 4"
+    with scenarios {
+  with_tool(() => {
+    expect compare_safe_and_racy("--cores 1,2 --vary r3=0,7") == CommandResult {
+      exit_code: 4,
+      stdout: "{heading}cores        1        2\nr3=0    *1.52x  differs\nr3=7   differs  differs\n",
+      stderr: "htm: with --cores 2 --set r3=0: word 64 is 2 after safe.bin, but 1 after racy.bin\n",
+    }
+
+    // Words 8 and 64 both differ. Without --vary, there's no row to name.
+    expect compare_safe_and_racy("--cores 2,1 --set r3=0x10000").stderr
+      == "htm: with --cores 2: word 8 is 65536 after safe.bin, but 0 after racy.bin\n"
+  })
+}
+
+test "a difference outranks an unfinished cell, and a fault outranks both" with scenarios {
+  with_tool(() => {
+    expect compare_safe_and_racy("--cores 1,2 --vary r2=1000000000,1") == CommandResult {
+      exit_code: 4,
+      stdout: heading + """
+        cores                   1           2
+        r2=1000000000  unfinished  unfinished
+        r2=1               *1.52x     differs
+
+        """,
+      stderr: "htm: with --cores 2 --set r2=1: word 64 is 2 after safe.bin, but 1 after racy.bin\n",
+    }
+
+    // It faults only in the last cell, where the baseline is unfinished.
+    write_program("bad.bin", "param r2, 0\nsub r2, r2, 999\ndiv r2, r2, r2\nhalt")
+    expect run_command("compare safe.bin bad.bin --cores 1 --vary r2=1,999 --max-cycles 500")
+      == CommandResult {
+        exit_code: 1,
+        stderr: "htm: bad.bin with --cores 1 --set r2=999: core 0, cycle 2, instruction 2 (div r2, r2, r2): division by zero\n",
+      }
+  })
+}
+
 test "a second --vary is refused, since a table can only show one" with scenarios {
   with_tool(() => {
     write_program("p.bin", "param r1, 100\nparam r2, 100\nwork r1\nwork r2\nhalt")

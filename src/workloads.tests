@@ -1,5 +1,6 @@
 // Whole programs under contention, judged by what their users would see and not by the model.
 import ./assembler
+import ./comparison { Contender }
 import ./machine { Config, Delay, Machine }
 import ./memory { Geometry, LineWords }
 
@@ -45,6 +46,25 @@ test "no sale is lost or counted twice, with locks or without" (
     expect finished([source.utf8_lossy()], core_count, config, params).memory.words
       == optimistic.memory.words
   }
+}
+
+fn against_one_lock(source: Str) -> comparison.Comparison {
+  comparison.compare(comparison.Plan {
+    baseline: Contender { name: "lock", program: assembler.assemble(one_lock.utf8_lossy()) },
+    challenger: Contender { name: "tx", program: assembler.assemble(source) },
+    core_counts: [32],
+    rows: [comparison.Param { register: 15, value: 20 }],
+    config: Config {},
+  })
+}
+
+test "a transaction that ignores the lock loses sales, and gets no speedup for it" {
+  correct = transactions.utf8_lossy()
+  expect against_one_lock(correct).describe().ends_with("x\n")
+  expect against_one_lock(correct).describe_difference() is none
+
+  broken = correct.replace("begin r5, aborted", "begin r5, aborted\njump update")
+  expect against_one_lock(broken).describe().ends_with("  differs\n")
 }
 
 // Adds 1 to words 0 and 64 together, 30 times, and never gives up.
