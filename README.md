@@ -78,8 +78,13 @@ by rows, and its lowest differing word:
 
     htm: with --cores 2 --set r3=0: word 64 is 2 after safe.bin, but 1 after racy.bin
 
-An `unfinished` cell isn't checked. The check has a limit: programs that agree may both be wrong, and
-results that depend on the order of updates may differ harmlessly.
+All of memory is checked by default. But two correct programs may leave different words behind, as a
+ticket lock does. So `--check FIRST-LAST` checks only those addresses, with both ends included, and
+`--check none` checks nothing. As for `--set`, a number is decimal, or hex after `0x`. An `unfinished`
+cell isn't checked.
+
+The check has a limit: programs that agree may both be wrong, and results that depend on the order of
+updates may differ harmlessly.
 
 ## The machine
 

@@ -16,12 +16,16 @@ pub data Contender { name: Text, program: Program }
 // The value that one row of the table gives to a param.
 pub data Param { register: Register, value: u32 }
 
+// Both ends are included.
+pub data AddressRange { first: Address, last: Address } where first <= last
+
 pub data Plan {
   baseline: Contender,
   challenger: Contender,
   core_counts: List<CoreCount>,
   rows: List<Param?>,  // A row of none runs the programs as they are.
   config: Config,
+  checked: AddressRange?,  // These are the words that both programs have to leave the same.
   turns_per_check: Size = default_turns_per_check,
 }
 
@@ -84,7 +88,7 @@ pub fn compare(take plan: Plan) -> Comparison {
   with Faults = FirstFault {} {
     // A cell is judged at once, so that a large table doesn't keep every run's memory.
     outcomes = cores.map(cells, cell => {
-      judge(run(plan.baseline, cell, plan), run(plan.challenger, cell, plan))
+      judge(run(plan.baseline, cell, plan), run(plan.challenger, cell, plan), plan.checked)
     })
 
     if Faults.first() is some(fault) { fail fault }
@@ -110,12 +114,14 @@ fn run(contender: Contender, cell: Cell, plan: Plan) -> Machine {
   emulated
 }
 
-fn judge(baseline: Machine, challenger: Machine) -> Outcome {
+fn judge(baseline: Machine, challenger: Machine, checked: AddressRange?) -> Outcome {
   if not baseline.has_halted() or not challenger.has_halted() { return :unfinished }
-  for address, word in baseline.memory.words {
-    other = challenger.memory.words[address]
-    if word != other {
-      return :differs(Difference { address: Address(address), baseline: word, challenger: other })
+  if checked is some(range) {
+    for address in range.first..=range.last {
+      (before, after) = (baseline.memory.words[address], challenger.memory.words[address])
+      if before != after {
+        return :differs(Difference { address, baseline: before, challenger: after })
+      }
     }
   }
 

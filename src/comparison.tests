@@ -1,5 +1,7 @@
 import ./assembler
 
+const all_memory = AddressRange { first: 0, last: 65_535 }
+
 fn contender(name: Str, source: Str) -> Contender {
   Contender { name, program: assembler.assemble(source) }
 }
@@ -12,6 +14,7 @@ fn plan_with(values: [u32], config: Config = Config {}) -> Plan {
     core_counts: [1, 2, 8],
     rows: values.map(value => some(Param { register: 1, value })),
     config,
+    checked: all_memory,
   }
 }
 
@@ -63,6 +66,7 @@ fn plan_for(baseline: Str, challenger: Str) -> Plan {
     core_counts: [1],
     rows: [none],
     config: Config { max_cycles: 500 },
+    checked: all_memory,
   }
 }
 

@@ -3,11 +3,11 @@ import cli
 import io
 import system
 import ./assembler
-import ./comparison { Contender, Param }
+import ./comparison { AddressRange, Contender, Param }
 import ./core_set { CoreCount }
 import ./isa { Register }
 import ./machine { Config, CycleLimit, Delay, Machine }
-import ./memory { Geometry, LineWords, TableSize }
+import ./memory { Address, Geometry, LineWords, TableSize }
 import ./program { Program }
 import ./report
 
@@ -37,6 +37,7 @@ data CompareOptions {
   cores: Text = "1,2,4,8,16,32,64",  // the numbers of cores to try, with a column for each
   vary: (Text, Text)?,               // the values to try for a param, with a row for each
   set: List<(Text, Text)>,           // give a value to the param instruction for a register
+  check: Text = "0-65535",           // the addresses where the final memory has to agree, or none
 }
 
 data Hardware {
@@ -56,7 +57,10 @@ Command is cli.Cli
 RunOptions is cli.Cli { set as "--set REGISTER=VALUE" }
 
 CompareOptions is cli.Cli {
-  cores as "--cores N,N", vary as "--vary REGISTER=VALUES", set as "--set REGISTER=VALUE"
+  cores as "--cores N,N",
+  vary as "--vary REGISTER=VALUES",
+  set as "--set REGISTER=VALUE",
+  check as "--check FIRST-LAST"
 }
 
 Hardware is cli.Cli
@@ -151,6 +155,7 @@ fn compare_programs(
   config: Config,
 ) {
   core_counts = options.cores.split(',').map(text => parse_core_count(text))
+  checked = parse_check(options.check)
   programs = read_programs([baseline, challenger], options.set)
   var rows: List<Param?> = [none]
   if options.vary is some((name, values)) {
@@ -164,6 +169,7 @@ fn compare_programs(
     core_counts,
     rows,
     config,
+    checked,
   }) catch fault {
     fail Failure.bad_program("{fault}")
   }
@@ -177,6 +183,20 @@ fn parse_core_count(text: Str) -> CoreCount {
   if text.to_u64() is some(number) and CoreCount.of(number) is some(count) { return count }
   fail Failure.bad_usage("--cores takes numbers from 1 to {core_set.max_cores}, as in 1,2,4")
 }
+
+fn parse_check(text: Str) -> AddressRange? {
+  if text == "none" { return none }
+  if text.cut('-') is (left, some(right))
+      and parse_address(left) is some(first)
+      and parse_address(right) is some(last)
+      and first <= last {
+    return AddressRange { first, last }
+  }
+
+  fail Failure.bad_usage("--check takes none, or FIRST-LAST with 0 <= FIRST <= LAST <= 65535")
+}
+
+fn parse_address(text: Str) -> Address? { Address.of(try isa.parse_word(text)) }
 
 fn perform(command: Command) {
   match command {

@@ -303,6 +303,52 @@ test "a difference outranks an unfinished cell, and a fault outranks both" with 
   })
 }
 
+test "--check chooses the words that have to agree" with scenarios {
+  with_tool(() => {
+    options = "--cores 1,2 --set r3=7 --check"
+    for range in ["9-64", "64-64", "0x40-0xffff"] {
+      expect compare_safe_and_racy("{options} {range}") == CommandResult {
+        exit_code: 4,
+        stdout: "{heading}cores         1        2\nspeedup  *1.52x  differs\n",
+        stderr: "htm: with --cores 2: word 64 is 2 after safe.bin, but 1 after racy.bin\n",
+      }
+    }
+
+    for range in ["none", "9-63", "0-7", "65-65535"] {
+      expect compare_safe_and_racy("{options} {range}")
+        == CommandResult { stdout: "{heading}cores         1      2\nspeedup  *1.52x  0.90x\n" }
+    }
+
+    expect run_command("compare --help").stdout.contains("--check FIRST-LAST")
+  })
+}
+
+test "without --check, the first and last words of memory are checked" with scenarios {
+  with_tool(() => {
+    address = each(0, 65_535)
+    write_program("a.bin", "halt")
+    write_program("b.bin", "set r1, 0xffffffff\nstore r1, [{address}]\nhalt")
+    expect run_command("compare a.bin b.bin --cores 1").stderr
+      == "htm: with --cores 1: word {address} is 0 after a.bin, but 4294967295 after b.bin\n"
+  })
+}
+
+test "--check refuses anything else" with scenarios {
+  with_tool(() => {
+    for range in [
+      "64-9", "1-0", "0-65536", "65536-65537", "0-0x10000", "0-4294967296", "5", "5-", "-5", "-",
+      "", "1-2-3", "1--2", "+1-2", "1-2,4-5", "1..2", "a-f", "all", "None", "none-none",
+    ] {
+      expect compare_safe_and_racy("--check={range}") == CommandResult {
+        exit_code: 2,
+        stderr: "htm: --check takes none, or FIRST-LAST with 0 <= FIRST <= LAST <= 65535\n",
+      }
+    }
+
+    expect compare_safe_and_racy("--check none --check 0-9").exit_code == 2
+  })
+}
+
 test "a second --vary is refused, since a table can only show one" with scenarios {
   with_tool(() => {
     write_program("p.bin", "param r1, 100\nparam r2, 100\nwork r1\nwork r2\nhalt")

@@ -55,6 +55,7 @@ fn against_one_lock(source: Str) -> comparison.Comparison {
     core_counts: [32],
     rows: [comparison.Param { register: 15, value: 20 }],
     config: Config {},
+    checked: comparison.AddressRange { first: 0, last: 65_535 },
   })
 }
 
