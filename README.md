@@ -167,6 +167,12 @@ src/machine_rules.stet has their terms. A conflict is judged by the cores' own t
 
 It's also proved that an instruction's bytes read back as that instruction.
 
+Of `compare`, it's proved how a cell is judged from its two runs (`judge` in src/comparison.stet). It's
+unfinished exactly when a run didn't halt. Otherwise it differs exactly when the runs left different
+values in a checked word, and then the lowest such word is found, with both values. If it doesn't
+differ, it's given the runs' own cycles. The cell that's picked for the message is the first in the
+list of cells that differs.
+
 The proofs are about calls that return. They don't rule out a panic, such as an index out of range,
 and they stop short of these, which are only tested:
 
@@ -180,7 +186,10 @@ and they stop short of these, which are only tested:
 - **Timing:** what each instruction costs, the caches, which cycles count as paused, and that a run
   goes no further than `--max-cycles`.
 - **The report's text:** adding up the cores, the shares, and ranking the addresses.
-- **The rest of the command:** `compare`, the options, the assembler and the opcodes' numbers.
+- **The rest of `compare`:** reading `--check`, giving each cell its runs, listing the cells by rows,
+  and printing the table and the message. Random pairs of programs are compared with and without
+  checking, and only the cells that should differ may change.
+- **The rest of the command:** the options, the exit codes, the assembler and the opcodes' numbers.
 - **The examples,** including that their fallback lock loses no sale. That's the byte program's job.
 
 Every access also checks, as it runs, that its table has room, and that no write or transactional

@@ -37,8 +37,8 @@ data Difference { address: Address, baseline: u32, challenger: u32 }
 
 type Outcome = unfinished | differs(Difference) | agrees(Times)
 
-// There's an outcome for each cell.
 pub type Comparison { plan: Plan, cells: List<Cell>, outcomes: List<Outcome> }
+  claim @outcomes.size == @cells.size
 
 // A fault in one of the runs, with what it takes to repeat that run.
 pub data RunFault { name: Text, core_count: CoreCount, param: Param?, fault: Fault }
@@ -114,7 +114,30 @@ fn run(contender: Contender, cell: Cell, plan: Plan) -> Machine {
   emulated
 }
 
+// Whether the address is checked, and the two runs left different values there.
+spec fn differs_at(one: Machine, other: Machine, checked: AddressRange?, address: Address) -> Bool {
+  checked is some(range)
+    and range.first <= address <= range.last
+    and one.memory.words[address] != other.memory.words[address]
+}
+
 fn judge(baseline: Machine, challenger: Machine, checked: AddressRange?) -> Outcome {
+  claim (result is :unfinished) == not (baseline.has_halted() and challenger.has_halted())
+
+  // There's no speedup if a checked word differs. Otherwise it comes from the runs' own cycles.
+  claim if result is :agrees(times) {
+    times == Times { baseline: baseline.elapsed(), challenger: challenger.elapsed() }
+      and every address: Address { not differs_at(baseline, challenger, checked, address) }
+  }
+
+  // A difference is a real one, and the lowest.
+  claim if result is :differs(word) {
+    differs_at(baseline, challenger, checked, word.address)
+      and word.baseline == baseline.memory.words[word.address]
+      and word.challenger == challenger.memory.words[word.address]
+      and every lower in 0..word.address { not differs_at(baseline, challenger, checked, lower) }
+  }
+
   if not baseline.has_halted() or not challenger.has_halted() { return :unfinished }
   if checked is some(range) {
     for address in range.first..=range.last {
@@ -130,8 +153,13 @@ fn judge(baseline: Machine, challenger: Machine, checked: AddressRange?) -> Outc
 
 pub fn Comparison.is_complete(self) -> Bool { @outcomes.all(each => each is not :unfinished) }
 
-// Goes by rows.
 fn Comparison.first_difference(self) -> (Cell, Difference)? {
+  claim match @outcomes.find_where(each => each is :differs(_)) {
+    some(at) =>
+      result is some((cell, word)) and cell == @cells[at] and @outcomes[at] == :differs(word)
+    none => result is none
+  }
+
   for at, outcome in @outcomes {
     if outcome is :differs(difference) { return (@cells[at], difference) }
   }

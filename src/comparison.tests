@@ -84,6 +84,76 @@ test "a cell isn't checked if either run is unfinished" {
   expect comparison.outcomes == [:unfinished] and comparison.describe_difference() is none
 }
 
+// A few addresses, so that stores and the ends of a range often meet.
+table Spot | address: Address {
+  bottom   | 0
+  low      | 7
+  next     | 8
+  high     | 65_534
+  top      | 65_535
+}
+
+// What a program stores at a spot.
+table Value | operand: Str {
+  zero      | "r0"
+  row       | "r1"
+  cores     | "r2"
+}
+
+type Stores = List<(Spot, Value)> where it.size <= 4
+
+fn storing(stores: Stores) -> Text {
+  lines = stores.map(((spot, value)) => "store {value.operand}, [{spot.address}]\n")
+  "param r1, 0\ncores r2\n{lines.join("")}halt"
+}
+
+// Works out a final word without running anything.
+fn left_by(stores: Stores, spot: Spot, row: u32, core_count: Int) -> Int {
+  match stores.last_where(((stored, _)) => stored == spot) {
+    some((_, :row)) => row
+    some((_, :cores)) => core_count
+    some((_, :zero)) | none => 0
+  }
+}
+
+test "checking only replaces the speedups of the cells that differ, and names the first" (
+  a: Stores,
+  b: Stores,
+  one_end: Spot,
+  other_end: Spot,
+) {
+  (first, last) = (min(one_end.address, other_end.address), max(one_end.address, other_end.address))
+  rows: List<u32> = [2, 0]
+  plan = Plan {
+    ..plan_for(storing(a), storing(b)),
+    core_counts: [2, 1],
+    rows: rows.map(value => some(Param { register: 1, value })),
+    checked: AddressRange { first, last },
+  }
+
+  unchecked = compare(Plan { ..plan, checked: none })
+  expect unchecked.outcomes.all(each => each is :agrees(_))
+
+  var expected = unchecked.describe().lines()[3..].map(line => line.words().map(word => Text(word)))
+  var messages = List<Text>()
+  for y, row in rows {
+    for x, count in plan.core_counts {
+      for spot in Spot.all {
+        (before, after) = (left_by(a, spot, row, count), left_by(b, spot, row, count))
+        if before == after or spot.address < first or spot.address > last { continue }
+        expected[y][x + 1] = "differs"
+        word = "word {spot.address} is {before} after a, but {after} after b"
+        messages.push("with --cores {count} --set r1={row}: {word}")
+      }
+    }
+  }
+
+  checked = compare(plan)
+  expect checked.describe().lines()[3..].map(line => line.words().map(word => Text(word)))
+    == expected
+  expect checked.describe_difference() == messages.first()
+}
+
 // What one run does, which its param chooses.
 table Fate    | param: u32 {
   halts       | 0
