@@ -42,6 +42,26 @@ END
 expect_line 'commits +65,536'
 [ "$(grep -c '^\[[0-9]*\] 64$' out)" = 65536 ]
 
+# This leaves the same in every word but the very last.
+printf 'next: set r2, 1\nxadd r2, [r1]\nadd r1, r1, 1\njlt r1, 65535, next\nhalt\n' > short.s
+"$PROGRAM" asm short.s -o short.bin
+options='--cores 64 --line-words 1 --read-entries 64 --write-entries 64'
+"$PROGRAM" compare sweep.bin short.bin $options --check 0-65534 > out
+expect_line 'speedup +\*?[0-9.]+x'
+code=0
+"$PROGRAM" compare sweep.bin short.bin $options > out 2>&1 || code=$?
+[ "$code" = 4 ]
+expect_line 'speedup +differs'
+expect_line 'htm: with --cores 64: word 65535 is 64 after sweep.bin, but 0 after short.bin'
+
+# A core that waits for a lock that's never released is stopped by the default limit.
+printf 'take: pause 10\nset r1, 1\nswap r1, [0]\njne r1, 0, take\nhalt\n' > stuck.s
+"$PROGRAM" asm stuck.s -o stuck.bin
+code=0
+"$PROGRAM" run stuck.bin --cores 2 > out 2> err || code=$?
+[ "$code" = 3 ]
+expect_line '2 cores stopped unfinished after 1,000,000,00[0-9] cycles.'
+
 # A program that never halts stops at the end of the clock, and nothing overflows.
 printf 'again: pause 0xffffffff\njump again\n' > forever.s
 "$PROGRAM" asm forever.s -o forever.bin
