@@ -34,14 +34,10 @@ None.
 - The cause register has room for only the low 24 bits of `abort`'s operand.
 - A give-up is only counted if there was an aborted transaction to give up.
 - At `--max-cycles`, an instruction that has started is counted in full, and the cycles of an open
-  transaction are counted as "other". Without the option, a run stops at 10^9 cycles, exactly as if
-  that had been given.
+  transaction are counted as "other".
 - Addresses with equally many aborts are listed lowest first.
 - `--set` and `--vary` refuse a register that no program has a `param` for. `--vary` overrides `--set`.
 - An option that's given twice is refused, apart from `--set`, where a register's last value wins.
 - A fault ends `compare` with no table. If several runs would fault, it names the first, by rows.
-- `compare` checks the final memory of each cell in which both programs halt, and never the
-  registers. It checks every word, unless `--check` gives a range or `none`. Its message names the
-  first cell that differs, by rows, and the lowest checked word that differs there.
 - A table with both a `differs` and an `unfinished` cell exits with 4, and its one line on standard
   error is about the difference.

@@ -66,8 +66,8 @@ outside a transaction. An abort is charged to the address of the access that cau
 
 Each takes `--help`. The exit code is 1 for a mistake in a program, 2 for a bad option or file,
 3 if a run needed more than `--max-cycles`, and 4 if `compare` found that the results differ.
-`--max-cycles` is 1,000,000,000 by default, so a stuck program ends with a report, and it goes up to
-10^15.
+`--max-cycles` is 1,000,000,000 by default, so a stuck program ends with a report, though on 64 cores
+that can take minutes. The option goes up to 10^15.
 
 ### Checking the results
 
@@ -96,6 +96,8 @@ and within a cycle the lower core goes first.
   (`--write-entries`). A line is 8 words (`--line-words`). Writes wait in the table until `commit`.
 - **Conflicts.** Two accesses to one line conflict if either is a write, and that's settled at the
   second one. The older transaction survives. An access from outside a transaction always wins.
+  So beware of polling: a core that keeps reading one word can starve a transaction that writes any
+  word of the same line, even the oldest.
 - **Age** is the cycle of the first `begin`. After an abort, each `begin` is a retry and keeps that
   age, until the core runs `commit` or `giveup`. In a tie, the lower core is the older.
 - **An abort** drops the writes, restores the registers, puts its cause in the one that `begin`
@@ -104,7 +106,8 @@ and within a cycle the lower core goes first.
 - **Time.** An instruction takes 1 cycle, `halt` none, `begin` and `commit` 4, a rollback 20
   (`--abort-cycles`) and a cache miss 30 (`--miss-cycles`). A read misses unless the core has a copy
   of the line, and a write unless it has the only one. Caches never fill, and misses don't queue
-  behind each other, so a contended line is cheaper here than on a real chip.
+  behind each other, so a contended line is cheaper here than on a real chip. These timings are
+  invented, not measured, and they decide which program wins.
 
 ### Instructions
 

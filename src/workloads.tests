@@ -131,3 +131,13 @@ test "a long transaction isn't starved by a stream of short ones" {
   emulated.run()
   expect emulated.cores[3].tally.commits == 1
 }
+
+test "polling a word starves a transaction that writes the same line, and no other" {
+  (polled, commits) = each((1, 0), (8, 1))
+  writer = "again: begin r1, again\nstore r2, [0]\nwork 50\ncommit\nhalt"
+  poller = "poll: load r2, [{polled}]\njump poll"
+  programs = [assembler.assemble(writer), assembler.assemble(poller)]
+  var emulated = Machine.new(programs, 2, Config { max_cycles: 3000 })
+  emulated.run()
+  expect emulated.cores[0].tally.commits == commits
+}
