@@ -15,6 +15,10 @@ None.
 8. `compare` never shows a speedup for two runs that leave different values in a checked word, and
    never shows `differs` for two that don't.
 9. Checking changes no run's cycles, and the same input always names the same cell and word.
+10. Two misses that are made on one line never start fewer than `--transfer-cycles` apart, and a later
+    miss never overtakes a waiter.
+11. Rules 1 to 7 hold for any `--transfer-cycles`. At 0 nothing waits, and no report mentions queues.
+12. A long wait takes no longer to emulate than a short one.
 
 ## Other rules that a user would notice
 - A retry lasts until `commit` or `giveup`, since a core can't tell a retry from the next piece of
@@ -29,14 +33,18 @@ None.
 - `swap`, `xadd` and `cas` count as writes, even a `cas` that fails. In a transaction they take an
   entry in the write table, and none in the read table.
 - An access that overflows a table, or loses to an older transaction, isn't made. It aborts nobody
-  else, and moves no line between caches.
+  else, moves no line between caches, and leaves its line free. It still has to wait its turn first.
+- When a waiter loses, overflows or is aborted and its line is free, the next one starts in that same
+  cycle if its core's turn is still to come, and otherwise in the next cycle.
+- A bad address faults at once, since it has no line to wait for.
 - An abort interrupts whatever its core is doing, even a long `work`, and leaves the caches alone.
 - The cause register has room for only the low 24 bits of `abort`'s operand.
 - A give-up is only counted if there was an aborted transaction to give up.
 - At `--max-cycles`, an instruction that has started is counted in full, and the cycles of an open
-  transaction are counted as "other".
+  transaction are counted as "other", even those that it spent waiting for a line.
 - Addresses with equally many aborts are listed lowest first.
 - `--set` and `--vary` refuse a register that no program has a `param` for. `--vary` overrides `--set`.
+- `--vary` reads an option's values as the option does, so they can't be hex, though a register's can.
 - An option that's given twice is refused, apart from `--set`, where a register's last value wins.
 - A fault ends `compare` with no table. If several runs would fault, it names the first, by rows.
 - A table with both a `differs` and an `unfinished` cell exits with 4, and its one line on standard
