@@ -3,9 +3,10 @@ import random { Rng }
 import ./assembler
 import ./core { Cause, Tally }
 import ./core_set { CoreCount }
-import ./machine { Blame, Config, Machine }
+import ./machine { Blame, Config, Machine, TransferDelay }
 import ./memory { Geometry }
 import ./model { Abort, Model }
+import ./queues { Waited }
 import ./report { Detail }
 
 fn pick(edit rng: Rng, choices: Str) -> Text {
@@ -61,7 +62,7 @@ fn random_source(edit rng: Rng) -> Text {
   source + "add r7, r7, 1\njlt r7, 4, round\nhalt"
 }
 
-fn random_config(edit rng: Rng) -> Config {
+fn random_config(edit rng: Rng, transfer_cycles: TransferDelay) -> Config {
   Config {
     geometry: Geometry {
       line_words: 1 << rng.below(7),
@@ -70,12 +71,18 @@ fn random_config(edit rng: Rng) -> Config {
     },
     miss_cycles: rng.between(1, 30),
     abort_cycles: rng.between(1, 20),
+    transfer_cycles,
     max_cycles: rng.between(1, 2500),
   }
 }
 
 fn blame_for(aborts: [Abort]) -> Blame {
   Blame { aborts: aborts.size, wasted_cycles: aborts.sum(abort => abort.wasted_cycles) }
+}
+
+fn waits_for(plain: Model, line: Int) -> Waited {
+  lengths = plain.waited.filter(waiter => waiter.line == line).map(waiter => waiter.cycles)
+  Waited { waits: lengths.size, longest: lengths.max() else 0, cycles: lengths.sum() }
 }
 
 const cause_names: List<Text> = [
@@ -145,10 +152,10 @@ fn without_layout(printed: Str) -> List<Text> {
   })
 }
 
-fn expect_same_run(seed: u64, core_count: CoreCount) {
+fn expect_same_run(seed: u64, core_count: CoreCount, transfer_cycles: TransferDelay = 0) {
   var rng = random.new(seed)
   programs = List.filled_by(rng.between(1, 3), _ => assembler.assemble(random_source(edit rng)))
-  config = random_config(edit rng)
+  config = random_config(edit rng, transfer_cycles)
   plain = model.run(programs.map(each => each.code), core_count, config)
 
   var fast = Machine.new(programs, core_count, config)
@@ -171,6 +178,7 @@ fn expect_same_run(seed: u64, core_count: CoreCount) {
       committed_cycles: expected.committed.sum(),
       wasted_cycles: aborted.wasted_cycles,
       paused_cycles: expected.paused_cycles,
+      queued_cycles: expected.queued_cycles,
     }
   }
 
@@ -186,6 +194,9 @@ fn expect_same_run(seed: u64, core_count: CoreCount) {
     expect blame == blame_for(plain.aborts.filter(abort => abort.address == Int(address)))
   }
 
+  expect fast.queues.by_line.size == Set.of(plain.waited.map(waiter => waiter.line)).size
+  for line, waited in fast.queues.by_line { expect waited == waits_for(plain, line) }
+
   top = rng.below(12)
   printed = report.describe(fast, Detail { top_addresses: top, per_core: true })
   expect without_layout(printed) == report_of(plain, top)
@@ -196,7 +207,15 @@ test "a few cores do just what the model does" (seed: u64) {
   expect_same_run(seed, Int(seed % 6) + 1)
 }
 
+test "and when they queue for lines" (seed: u64) {
+  set_time_limit(120s)
+
+  // Short transfers make ties, and the longest outlast the run.
+  transfers = [1, 2, 3, 7, 15, 30, 45, 200, 0xffff_ffff]
+  expect_same_run(seed, Int(seed % 7) + 2, transfers[seed / 7 % 9])
+}
+
 test "so do the most that a machine can have" {
   set_time_limit(120s)
-  expect_same_run(each(u64(1), 2, 3), each(33, 64))
+  expect_same_run(each(u64(1), 2, 3), each(33, 64), each(0, 4))
 }

@@ -9,16 +9,23 @@ pub fn Caches.new(line_count: Size) -> Caches {
   Caches { holders: List.filled(line_count, u64(0)) }
 }
 
-// Gives the core a copy of the line, and returns true for a hit. A write needs the only copy.
+// A read needs a copy of the line, and a write needs the only one.
+pub inline fn Caches.hits(self, core: CoreId, line: u16, access: Access) -> Bool {
+  @holders_after(core, line, access) == @holders[line]
+}
+
+// Gives the core the copy that it needs, and returns true for a hit.
 pub inline fn Caches.fetch(edit self, core: CoreId, line: u16, access: Access) -> Bool {
-  before = @holders[line]
-  after = match access {
-    :read => before | only(core)
+  is_hit = @hits(core, line, access)
+  @holders[line] = @holders_after(core, line, access)
+  is_hit
+}
+
+inline fn Caches.holders_after(self, core: CoreId, line: u16, access: Access) -> CoreSet {
+  match access {
+    :read => @holders[line] | only(core)
     :write => only(core)
   }
-
-  @holders[line] = after
-  after == before
 }
 
 test "readers keep their copies until another core writes" {

@@ -20,7 +20,7 @@ pub type Birth = Int
 // What `begin` saves for an abort.
 pub data Checkpoint { registers: Registers, cause_register: Register, handler: u16, began_at: Int }
 
-// What a core has done with its time. A cycle is in at most one of the three counts of cycles.
+// What a core has done with its time. A cycle is in at most one of the four counts of cycles.
 pub data Tally {
   commits: Int = 0,
   aborts: Int = 0,
@@ -28,9 +28,12 @@ pub data Tally {
   committed_cycles: Int = 0,
   wasted_cycles: Int = 0,
   paused_cycles: Int = 0,
+  queued_cycles: Int = 0,
 }
 
-spec fn Tally.counted_cycles(self) -> Int { @committed_cycles + @wasted_cycles + @paused_cycles }
+spec fn Tally.counted_cycles(self) -> Int {
+  @committed_cycles + @wasted_cycles + @paused_cycles + @queued_cycles
+}
 
 pub type Core {
   pub readonly id: CoreId,
@@ -65,6 +68,7 @@ pub type Core {
   // Each cycle is counted once. No count is negative, and together they never come to more than the
   // time before the open transaction, whose cycles wait until it ends.
   claim @tally.committed_cycles >= 0 and @tally.wasted_cycles >= 0 and @tally.paused_cycles >= 0
+  claim @tally.queued_cycles >= 0
   claim @tally.counted_cycles() <= (@checkpoint?.began_at else @clock) <= @clock
 
   // A cycle that has passed as "other" is never counted later, and none of a transaction's is one.
@@ -75,7 +79,7 @@ pub type Core {
     }
   }
 
-// The cycles outside any transaction or pause.
+// The cycles outside any transaction, pause or wait for a line.
 pub spec fn Core.other_cycles(self) -> Int {
   (@checkpoint?.began_at else @clock) - @tally.counted_cycles()
 }
@@ -97,6 +101,14 @@ pub fn Core.set(edit self, register: Register, value: u32) { @registers[register
 pub fn Core.advance(edit self, cycles: Size) {
   @pc += 1
   @clock += cycles
+}
+
+// Catches up after a wait for a line, during which the clock stood still.
+pub fn Core.wait_until(edit self, cycle: Int) {
+  require cycle >= @clock
+
+  if @checkpoint is none { @tally.queued_cycles += cycle - @clock }
+  @clock = cycle
 }
 
 pub inline fn Core.is_in_transaction(self) -> Bool { @checkpoint is not none }

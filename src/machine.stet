@@ -4,6 +4,10 @@
 // Only the instructions that other cores can observe are really run in that order. Between those, a
 // core runs ahead by itself. If it's then aborted at an earlier cycle, the rollback undoes all that
 // it did too soon, so the result is the same as going cycle by cycle.
+//
+// A core that waits for a line takes no turns meanwhile, and its clock stays at its arrival. The
+// first in a queue is scheduled for when the line is free. The rest are scheduled for the limit on
+// cycles, and each is called sooner when the one ahead of it leaves.
 part machine_rules
 
 import ./caches { Caches }
@@ -12,7 +16,8 @@ import ./core_set { CoreCount, CoreId, CoreSet, has }
 import ./isa { Instruction }
 import ./memory { Access, Address, Geometry, Memory }
 import ./program { Program }
-import ./schedule { Schedule }
+import ./queues { Queues }
+import ./schedule { Schedule, Turn }
 
 // This is as far as the clock goes. It leaves room for a schedule's keys, and for sums over cores.
 pub const end_of_time = 1_000_000_000_000_000
@@ -26,12 +31,14 @@ pub const default_miss_cycles = 30
 pub const default_abort_cycles = 20
 
 pub type Delay = Int where 1 <= it <= 0xffff_ffff
+pub type TransferDelay = Int where 0 <= it <= 0xffff_ffff
 pub type CycleLimit = Int where 1 <= it <= end_of_time
 
 pub data Config {
   geometry: Geometry = Geometry {},
   miss_cycles: Delay = default_miss_cycles,
   abort_cycles: Delay = default_abort_cycles,
+  transfer_cycles: TransferDelay = 0,    // A miss keeps its line busy for this long.
   max_cycles: CycleLimit = end_of_time,  // From this cycle on, nothing that takes time starts.
 }
 
@@ -61,6 +68,7 @@ pub type Machine {
   pub readonly cores: List<Core>,
   pub readonly memory: Memory,
   caches: Caches,
+  pub readonly queues: Queues,
   schedule: Schedule,
   pub readonly by_cause: List<Blame>,  // This is in the order of Cause.all.
   pub readonly by_address: Map<Address, Blame> = Map(),
@@ -105,6 +113,7 @@ pub fn Machine.new(programs: [Program], core_count: CoreCount, config: Config) -
     program_of: List.filled_by(core_count, id => id % programs.size),
     cores: List.filled_by(core_count, id => Core.new(id, core_count)),
     caches: Caches.new(shared.line_count()),
+    queues: Queues.new(shared.line_count()),
     memory: shared,
     schedule: Schedule.new(core_count),
     by_cause: List.filled(Cause.all.size, Blame {}),
@@ -145,9 +154,19 @@ inline fn Machine.take_turn(edit self) -> Bool {
   if turn.cycle >= @config.max_cycles {
     can_halt = instruction.op is :halt and not @cores[id].is_in_transaction()
     if turn.cycle > @config.max_cycles or not can_halt {
+      @end_all_waits()
       prove not @has_finished(id)  // This core shows that the run is unfinished.
       return false
     }
+  }
+
+  if @config.transfer_cycles > 0 {
+    if @line_to_wait_for(turn, instruction) is some(line) {
+      @wait(turn, line)
+      return true
+    }
+
+    @end_wait(id, turn)
   }
 
   @execute(id, instruction) catch mistake {
@@ -163,6 +182,39 @@ inline fn Machine.take_turn(edit self) -> Bool {
   }
 
   true
+}
+
+// Returns the instruction's line, if it would miss on it and can't start yet.
+inline fn Machine.line_to_wait_for(self, turn: Turn, instruction: Instruction) -> u16? {
+  if not instruction.op.is_access { return none }
+  line = @memory.line_of(try Address.of(@cores[turn.core].value_of(instruction.x)))
+  is_hit = @caches.hits(turn.core, line, access_of(instruction))
+  if is_hit or @queues.admits(turn.core, line, turn.cycle) { none } else { line }
+}
+
+// Has the core wait in the line's queue, in place of taking its turn.
+fn Machine.wait(edit self, turn: Turn, line: u16) {
+  @queues.join(turn.core, line, turn.cycle)
+  limit = @config.max_cycles
+  is_first = @queues.first(line) == turn.core
+  @schedule.put(turn.core, if is_first { min(@queues.free_at(line), limit) } else { limit })
+}
+
+// Takes the core out of any queue that it's in. Whoever is then first tries the line at its next
+// turn after this one, since the line may be left free.
+fn Machine.end_wait(edit self, id: CoreId, turn: Turn) {
+  line = @queues.leave(id, turn.cycle) else return
+  @cores[id].wait_until(turn.cycle)
+  next = @queues.first(line) else return
+  @schedule.put(next, if next > turn.core { turn.cycle } else { turn.cycle + 1 })
+}
+
+// Ends the waits that have lasted until the limit on cycles. Their accesses aren't made.
+fn Machine.end_all_waits(edit self) {
+  limit = @config.max_cycles
+  for id in 0..@cores.size {
+    if @queues.leave(id, limit) is not none { @cores[id].wait_until(limit) }
+  }
 }
 
 pub fn Machine.has_halted(self) -> Bool { @schedule.next() is none }
@@ -316,7 +368,7 @@ inline fn Machine.access(edit self, id: CoreId, instruction: Instruction, addres
     }
   }
 
-  access: Access = if instruction.op is :load { :read } else { :write }
+  access = access_of(instruction)
   if not @contend(id, address, access) { return }
 
   edit accessor = @cores[id]
@@ -336,8 +388,17 @@ inline fn Machine.access(edit self, id: CoreId, instruction: Instruction, addres
   }
 
   if instruction.op is not :store { accessor.set(instruction.a, found) }
-  is_hit = @caches.fetch(id, @memory.line_of(address), access)
+  line = @memory.line_of(address)
+  is_hit = @caches.fetch(id, line, access)
+  if not is_hit {
+    @queues.occupy(line, accessor.clock + @config.transfer_cycles)
+  }
+
   accessor.advance(if is_hit { 1 } else { @config.miss_cycles })
+}
+
+inline fn access_of(instruction: Instruction) -> Access {
+  if instruction.op is :load { :read } else { :write }
 }
 
 // Settles an access's conflicts. Either every rival is aborted and it returns true, or else the
@@ -412,9 +473,10 @@ inline fn Machine.contend(edit self, id: CoreId, address: Address, access: Acces
   }
 
   now = @cores[id].clock
+  turn = Turn { cycle: now, core: id }
   rivals = @memory.rivals(id, address, access)
   if not @cores[id].is_in_transaction() {
-    if rivals != 0 { @abort_all(rivals, :plain_access, address, now) }
+    if rivals != 0 { @abort_all(rivals, :plain_access, address, turn) }
     return true
   }
 
@@ -429,7 +491,7 @@ inline fn Machine.contend(edit self, id: CoreId, address: Address, access: Acces
     return false
   }
 
-  @abort_all(rivals, :conflict, address, now)
+  @abort_all(rivals, :conflict, address, turn)
   true
 }
 
@@ -459,13 +521,10 @@ fn Machine.has_elder(self, rivals: CoreSet, id: CoreId) -> Bool {
   false
 }
 
-fn Machine.abort_all(edit self, victims: CoreSet, cause: Cause, address: Address, now: Int) {
+fn Machine.abort_all(edit self, victims: CoreSet, cause: Cause, address: Address, turn: Turn) {
   proved require cause is not :explicit
-  proved require every each in @cores { each.has_begun_by(now) }
-  claim every running in 0..@cores.size {
-    if (old self).is_at(now, running) { @is_at(now, running) }
-  }
-
+  proved require @is_at(turn.cycle, turn.core)
+  claim @is_at(turn.cycle, turn.core)
   claim @has_charged_only(old self, cause, address)
   claim @memory.words == old @memory.words and @cores.size == old @cores.size
   claim every other, was in old @cores {
@@ -489,7 +548,8 @@ fn Machine.abort_all(edit self, victims: CoreSet, cause: Cause, address: Address
       }
     }
 
-    @roll_back(victim, cause, address, 0, now)
+    @end_wait(victim, turn)
+    @roll_back(victim, cause, address, 0, turn.cycle)
     @schedule.put(victim, @cores[victim].clock)
   }
 }

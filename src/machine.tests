@@ -137,3 +137,85 @@ test "at the limit itself, a core can halt and do nothing else" {
   expect not machine.has_halted() and machine.elapsed() == 100 and machine.memory.words[0] == 0
   expect run_with(["work 100 | halt", "work 100 | halt"], config).has_halted()
 }
+
+// In the rest of these, a miss keeps its line busy for 100 cycles.
+const queuing = Config { transfer_cycles: 100 }
+
+fn Machine.clocks(self) -> List<Int> { @cores.map(each => each.clock) }
+
+test "misses on one line go one at a time, in order of arrival and the lower core first in a tie" {
+  sources = [9, 0, 5, 5].map(at => "work {at} | load r1, [{at % 8}] | halt")
+  machine = run_with(sources.map(source => source[..]), queuing)
+  expect machine.clocks() == [331, 31, 131, 231]
+  expect machine.cores.map(each => each.tally.queued_cycles) == [292, 0, 96, 196]
+}
+
+test "a miss that arrives as the line comes free doesn't overtake a waiter" {
+  load = "load r1, [0] | halt"
+  expect run_with(["work 100 | {load}", load, load], queuing).clocks() == [230, 30, 130]
+}
+
+test "a hit neither waits nor makes its line busy, and other lines aren't held up" {
+  machine = run_with(
+    ["load r1, [0] | work 60 | store r1, [0] | halt", "load r1, [8] | load r1, [0] | halt"],
+    queuing,
+  )
+  expect machine.clocks() == [91, 130]
+}
+
+test "a waiter reads memory and meets its rivals only when it starts" {
+  machine = run_with(
+    [once("set r1, 7", "store r1, [0] | work 50"), "work 10 | load r1, [0] | halt"],
+    queuing,
+  )
+  expect machine.causes() == [0, 0] and machine.cores[1].registers[1] == 7
+}
+
+test "the older transaction doesn't go first for its age" {
+  machine = run_with(
+    [once("", "work 50 | load r1, [0]"), once("work 9", "load r1, [0]"), "load r1, [0] | halt"],
+    queuing,
+  )
+  expect machine.clocks() == [234, 134, 30]
+}
+
+test "a waiter that loses or overflows leaves the line to the next, at that core's next turn" {
+  // Core 0 keeps the line busy until cycle 104, and core 2 is the first to wait for it.
+  holder = once("", "load r1, [0] | work 500")
+  (body, cause) = each(("store r1, [0]", 1), ("load r1, [8] | load r1, [0]", 3))
+  (loser, next) = (once("", body), "work 50 | load r1, [0] | halt")
+  config = Config { ..queuing, geometry: Geometry { read_entries: 1 } }
+  later_core = run_with([holder, "halt", loser, next], config)
+  expect later_core.causes() == [0, 0, u32(cause), 0] and later_core.clocks()[2..] == [124, 134]
+  expect run_with([holder, next, loser], config).clocks()[1..] == [135, 124]
+}
+
+test "an abort ends a wait at once, and gives up the place" {
+  // Core 1 waits for word 0's line from cycle 34, until core 3 aborts it in cycle 104.
+  machine = run_with(
+    [
+      "work 20 | load r1, [0] | halt",
+      once("", "load r1, [8] | load r1, [0]"),
+      "work 40 | load r1, [0] | halt",
+      "work 50 | store r1, [8] | halt",
+    ],
+    queuing,
+  )
+  expect machine.causes() == [0, 2, 0, 0] and machine.clocks() == [50, 124, 150, 134]
+  expect machine.cores[1].tally.wasted_cycles == 124 and machine.cores[1].tally.queued_cycles == 0
+}
+
+test "the limit on cycles ends a wait, with the access not made" {
+  (limit, word) = each((99, 1), (100, 1), (101, 2))
+  add = "set r1, 1 | xadd r1, [0] | halt"
+  machine = run_with([add, add, add], Config { transfer_cycles: 99, max_cycles: limit })
+  expect not machine.has_halted() and machine.memory.words[0] == u32(word)
+  expect machine.cores[2].clock == limit and machine.cores[2].tally.queued_cycles == limit - 1
+}
+
+test "a wait takes a few turns, however long it is and however many are ahead" {
+  config = Config { transfer_cycles: each(1, 0xffff_ffff) }
+  var machine = Machine.new([assembler.assemble("store r1, [0]\nhalt")], 64, config)
+  expect not machine.take_turns(4 * 64)
+  expect machine.has_halted() and machine.elapsed() == 63 * config.transfer_cycles + 30
+}

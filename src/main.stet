@@ -6,7 +6,7 @@ import ./assembler
 import ./comparison { AddressRange, Contender, Param }
 import ./core_set { CoreCount }
 import ./isa { Register }
-import ./machine { Config, CycleLimit, Delay, Machine }
+import ./machine { Config, CycleLimit, Delay, Machine, TransferDelay }
 import ./memory { Address, Geometry, LineWords, TableSize }
 import ./program { Program }
 import ./report
@@ -46,6 +46,7 @@ data Hardware {
   write_entries: TableSize = memory.default_write_entries,  // words that a transaction can write
   miss_cycles: Delay = machine.default_miss_cycles,         // cycles for a cache miss
   abort_cycles: Delay = machine.default_abort_cycles,       // cycles for a rollback
+  transfer_cycles: TransferDelay = 0,                       // cycles a miss keeps its line busy
   max_cycles: CycleLimit = default_max_cycles,              // stop after this many cycles
 }
 
@@ -78,6 +79,7 @@ fn Hardware.config(self) -> Config {
     },
     miss_cycles: @miss_cycles,
     abort_cycles: @abort_cycles,
+    transfer_cycles: @transfer_cycles,
     max_cycles: @max_cycles,
   }
 }

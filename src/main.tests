@@ -89,6 +89,20 @@ test "each option for the hardware has its effect" with scenarios {
   })
 }
 
+test "--transfer-cycles makes misses queue, and is 0 by default" with scenarios {
+  with_tool(() => {
+    write_program("p.bin", "load r1, [0]\nhalt")
+    expect run_command("run p.bin --cores 3 --transfer-cycles 40").stdout
+      .starts_with("3 cores halted after 110 cycles.")
+
+    command = each("run p.bin --cores 3", "compare p.bin p.bin")
+    expect run_command("{command} --transfer-cycles 0") == run_command(command)
+    for (value, exit_code) in [("4294967295", 3), ("4294967296", 2), ("-1", 2)] {
+      expect run_command("{command} --transfer-cycles={value}").exit_code == exit_code
+    }
+  })
+}
+
 test "by default, a transaction can read 16 lines and write 8 words" with scenarios {
   with_tool(() => {
     for (op, entries, cause) in [("load", 16, 3), ("store", 8, 4)] {

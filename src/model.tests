@@ -26,9 +26,12 @@ pub data ModelCore {
   committed: List<Int> = [],  // This has the cycles that each commit took.
   give_ups: Int = 0,
   paused_cycles: Int = 0,
+  queued_cycles: Int = 0,
 }
 
 pub data Abort { core: Int, cause: Int, address: Int?, wasted_cycles: Int }
+
+pub data Waiter { core: Int, line: Int, cycles: Int = 0 }
 
 pub data Model {
   config: Config,
@@ -36,6 +39,9 @@ pub data Model {
   now: Int = 0,
   words: Map<Int, Int> = Map(),
   aborts: List<Abort> = [],
+  last_miss: Map<Int, Int> = Map(),  // This has the cycle in which each line's last miss started.
+  waiting: List<Waiter> = [],        // These are in order of arrival, for all lines.
+  waited: List<Waiter> = [],
   fault: (Int, Int)? = none,  // This has the core and the cycle.
 }
 
@@ -54,7 +60,15 @@ pub fn run(codes: [List<Instruction>], core_count: Int, config: Config) -> Model
     }
 
     model.now += 1
+    for edit waiter in model.waiting {
+      waiter.cycles += 1
+      edit core = model.cores[waiter.core]
+      core.busy_until = model.now
+      if core.attempt is none { core.queued_cycles += 1 }
+    }
   }
+
+  for id in 0..core_count { model.stop_waiting(id) }
 
   // A core that has only its halt left needs no more cycles.
   for edit core in model.cores {
@@ -110,6 +124,15 @@ fn Model.step(edit self, id: Int) {
     :load | :store | :swap | :xadd | :cas => {
       if x > 65_535 { fail Faulted {} }
       (line, writes) = (@line(x), instruction.op is not :load)
+      if @has_to_wait(id, line, writes) {
+        if not @waiting.any(waiter => waiter.core == id) {
+          @waiting.push(Waiter { core: id, line })
+        }
+
+        return
+      }
+
+      @stop_waiting(id)
       if not @survives(id, x, writes) { return }
       found = core.attempt?.writes.get(x) else @words.get(x) else 0
       if instruction.op is not :store {
@@ -159,6 +182,18 @@ fn Model.step(edit self, id: Int) {
   @cores[id].busy_until = @now + cycles
 }
 
+fn Model.has_to_wait(self, id: Int, line: Int, writes: Bool) -> Bool {
+  is_busy = @last_miss.get(line) is some(start) and @now - start < @config.transfer_cycles
+  is_behind =
+    @waiting.first_where(waiter => waiter.line == line) is some(first) and first.core != id
+  not @is_hit(id, line, writes) and (is_busy or is_behind)
+}
+
+fn Model.stop_waiting(edit self, id: Int) {
+  waiter = @waiting.remove(@waiting.find_where(each => each.core == id) else return)
+  if waiter.cycles > 0 { @waited.push(waiter) }
+}
+
 // Aborts whoever loses by the access, and returns whether the core may go on with it.
 fn Model.survives(edit self, id: Int, address: Int, writes: Bool) -> Bool {
   line = @line(address)
@@ -203,6 +238,7 @@ fn Model.seniority(self, id: Int) -> (Int, Int) {
 }
 
 fn Model.abort(edit self, id: Int, cause: Int, address: Int?) {
+  @stop_waiting(id)
   edit core = @cores[id]
   attempt = core.attempt.take() else panic("it's in a transaction")
   core.registers = attempt.saved
@@ -230,14 +266,19 @@ fn Model.write(edit self, id: Int, address: Int, value: Int) {
 // Returns the cycles that the access takes.
 fn Model.fetch(edit self, id: Int, address: Int, writes: Bool) -> Int {
   line = @line(address)
-  copies = @cores.count(core => core.cached_lines.has(line))
-  is_hit = @cores[id].cached_lines.has(line) and (not writes or copies == 1)
+  is_hit = @is_hit(id, line, writes)
+  if not is_hit { @last_miss[line] = @now }
   if writes {
     for edit core in @cores { _ = core.cached_lines.swap_remove(line) }
   }
 
   @cores[id].cached_lines.add(line)
   if is_hit { 1 } else { @config.miss_cycles }
+}
+
+fn Model.is_hit(self, id: Int, line: Int, writes: Bool) -> Bool {
+  @cores[id].cached_lines.has(line)
+    and (not writes or @cores.count(core => core.cached_lines.has(line)) == 1)
 }
 
 fn Model.line(self, address: Int) -> Int { address / @config.geometry.line_words }

@@ -1,7 +1,7 @@
 // Whole programs under contention, judged by what their users would see and not by the model.
 import ./assembler
 import ./comparison { Contender }
-import ./machine { Config, Delay, Machine }
+import ./machine { Config, Delay, Machine, TransferDelay }
 import ./memory { Geometry, LineWords }
 
 const one_lock: [u8] = embed "../examples/one_lock.s"
@@ -11,6 +11,7 @@ const transactions: [u8] = embed "../examples/transactions.s"
 type FewCores = Int where 1 <= it <= 8
 type Percent = u32 where it <= 100
 type ShortDelay = Delay where it <= 60
+type ShortTransfer = TransferDelay where it <= 60
 type Attempts = u32 where it <= 3
 
 fn finished(sources: [Str], core_count: Int, config: Config, params: [(u8, u32)] = []) -> Machine {
@@ -31,12 +32,14 @@ test "no sale is lost or counted twice, with locks or without" (
   attempts: Attempts,
   line_words: LineWords,
   has_tiny_table: Bool,
+  transfer_cycles: ShortTransfer,
 ) {
   set_time_limit(120s)
 
   // A read table of one entry can't hold both the lock and a counter.
   config = Config {
     geometry: Geometry { line_words, read_entries: if has_tiny_table { 1 } else { 2 } },
+    transfer_cycles,
   }
 
   params: List<(u8, u32)> = [(15, 20), (14, popular), (11, attempts)]
@@ -117,9 +120,10 @@ test "nobody sees half of a transaction" (
   updaters: FewCores,
   miss_cycles: ShortDelay,
   abort_cycles: ShortDelay,
+  transfer_cycles: ShortTransfer,
 ) {
   sources = List<Str>.filled(updaters, updater) + [auditor, onlooker]
-  emulated = finished(sources, sources.size, Config { miss_cycles, abort_cycles })
+  emulated = finished(sources, sources.size, Config { miss_cycles, abort_cycles, transfer_cycles })
   expect emulated.memory.words[0] == 30 * updaters and emulated.memory.words[64] == 30 * updaters
 }
 
@@ -127,7 +131,7 @@ test "a long transaction isn't starved by a stream of short ones" {
   short = "again: begin r1, again\nload r2, [0]\nstore r2, [0]\ncommit\njump again"
   long = "work 100\nagain: begin r1, again\nload r2, [0]\nwork 1000\nstore r2, [0]\ncommit\nhalt"
   programs = [short, short, short, long].map(source => assembler.assemble(source))
-  var emulated = Machine.new(programs, 4, Config { max_cycles: 3000 })
+  var emulated = Machine.new(programs, 4, Config { transfer_cycles: each(0, 30), max_cycles: 3000 })
   emulated.run()
   expect emulated.cores[3].tally.commits == 1
 }
