@@ -103,6 +103,7 @@ fn report_of(plain: Model, top: Size) -> List<Text> {
   committed = cores.sum(each => each.committed.sum())
   wasted = plain.aborts.sum(abort => abort.wasted_cycles)
   paused = cores.sum(each => each.paused_cycles)
+  queued = cores.sum(each => each.queued_cycles)
   elapsed = cores.map(each => each.busy_until).max() else panic("there's a core")
   ending = if cores.all(each => each.has_halted) { "halted" } else { "stopped unfinished" }
   var lines: List<Text> = [
@@ -117,8 +118,10 @@ fn report_of(plain: Model, top: Size) -> List<Text> {
     "committed {committed}",
     "wasted {wasted}",
     "paused {paused}",
-    "other {cores.sum(each => each.busy_until) - committed - wasted - paused}",
   ]
+
+  if plain.config.transfer_cycles > 0 { lines.push("queued {queued}") }
+  lines.push("other {cores.sum(each => each.busy_until) - committed - wasted - paused - queued}")
 
   if not plain.aborts.is_empty() { lines.push("cause aborts share wasted cycles") }
   for at, name in cause_names {
@@ -133,6 +136,15 @@ fn report_of(plain: Model, top: Size) -> List<Text> {
   for rank, address in worst.first_items(top) {
     if rank == 0 { lines.push("address aborts share wasted cycles") }
     lines.push(blame_row("{address}", plain.aborts.filter(abort => abort.address == address)))
+  }
+
+  awaited = Set.of(plain.waited.map(waiter => waiter.line)).keys().sorted()
+  for rank, line in awaited.sorted_by(line => -waits_for(plain, line).cycles).first_items(top) {
+    if rank == 0 { lines.push("line waits longest cycles waited") }
+    (size, waited) = (plain.config.geometry.line_words, waits_for(plain, line))
+    lines.push(
+      "{line * size}-{(line + 1) * size - 1} {waited.waits} {waited.longest} {waited.cycles}"
+    )
   }
 
   lines.push("core cycles commits aborts give-ups wasted cycles")
@@ -198,7 +210,7 @@ fn expect_same_run(seed: u64, core_count: CoreCount, transfer_cycles: TransferDe
   for line, waited in fast.queues.by_line { expect waited == waits_for(plain, line) }
 
   top = rng.below(12)
-  printed = report.describe(fast, Detail { top_addresses: top, per_core: true })
+  printed = report.describe(fast, Detail { top, per_core: true })
   expect without_layout(printed) == report_of(plain, top)
 }
 

@@ -62,7 +62,7 @@ pub Fault is Shown {
 }
 
 pub type Machine {
-  config: Config,
+  pub readonly config: Config,
   programs: List<Program>,
   program_of: List<Size>,
   pub readonly cores: List<Core>,

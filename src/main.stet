@@ -28,7 +28,7 @@ type Files = List<cli.File> where it.size > 0
 data RunOptions {
   cores: CoreCount?,        // how many cores, by default one for each program
   set: List<(Text, Text)>,  // give a value to the param instruction for a register
-  top: Size = 10,           // how many addresses to list
+  top: Size = 10,           // how many addresses to list, and how many lines that cores waited for
   per_core: Bool,           // also list what each core did
   dump: Bool,               // also list the final registers and memory
 }
@@ -140,11 +140,7 @@ fn run_programs(files: Files, options: RunOptions, config: Config) {
     fail Failure.bad_program("{files[fault.core % files.size].text()}: {fault}")
   }
 
-  detail = report.Detail {
-    top_addresses: options.top,
-    per_core: options.per_core,
-    dump: options.dump,
-  }
+  detail = report.Detail { top: options.top, per_core: options.per_core, dump: options.dump }
 
   print(report.describe(emulated, detail))
   if not emulated.has_halted() { fail Failure.unfinished(config.max_cycles) }

@@ -383,6 +383,112 @@ test "only --set can be repeated" with scenarios {
   })
 }
 
+// A higher core gets to the counter sooner.
+const adder =
+  "param r1, 1\ncore r2\nset r3, 5\nsub r3, r3, r2\nwork r3\nxadd r1, [64]\nload r4, [65]\nhalt"
+
+const retrier = "try: begin r5, try\nload r1, [64]\nwork 20\nadd r1, r1, 1\nstore r1, [64]\ncommit\nload r2, [8]\nhalt"
+
+fn run_on_counter(command: Str) -> CommandResult {
+  write_program("add.bin", adder)
+  write_program("tx.bin", retrier)
+  run_command(command)
+}
+
+test "the report shows the time spent queuing, and for which line" with scenarios {
+  with_tool(() => {
+    result = run_on_counter("run add.bin --cores 3 --transfer-cycles 40 --dump")
+    expect result.exit_code == 0 and result.stderr == ""
+    expect result.stdout == """
+      3 cores halted after 118 cycles.
+
+      commits   0
+      aborts    0
+      give-ups  0
+
+      time on all cores  cycles  share
+      committed               0   0.0%
+      wasted                  0   0.0%
+      paused                  0   0.0%
+      queued                117  50.0%
+      other                 117  50.0%
+
+      line   waits  longest  cycles waited
+      64-71      2       78            117
+
+      registers that aren't zero
+      core 0: r1=2 r3=5
+      core 1: r1=1 r2=1 r3=4
+      core 2: r2=2 r3=3
+
+      words that aren't zero
+      [64] 3
+
+      """
+  })
+}
+
+test "a transaction's waits count as its other cycles do, and still show by line" with scenarios {
+  with_tool(() => {
+    result = run_on_counter("run tx.bin --cores 3 --transfer-cycles 40 --per-core")
+    expect result.exit_code == 0 and result.stderr == ""
+    expect result.stdout == """
+      3 cores halted after 399 cycles.
+
+      commits   3
+      aborts    3
+      give-ups  0
+
+      time on all cores  cycles  share
+      committed             397  44.4%
+      wasted                408  45.6%
+      paused                  0   0.0%
+      queued                  0   0.0%
+      other                  90  10.1%
+
+      cause                               aborts   share  wasted cycles
+      conflict with an older transaction       3  100.0%            408
+
+      address  aborts   share  wasted cycles
+      64            3  100.0%            408
+
+      line   waits  longest  cycles waited
+      64-71      8       80            335
+
+      core  cycles  commits  aborts  give-ups  wasted cycles
+      0        188        1       0         0              0
+      1        308        1       1         0            144
+      2        399        1       2         0            264
+
+      """
+  })
+}
+
+test "--max-cycles ends the waits" with scenarios {
+  with_tool(() => {
+    result = run_on_counter("run add.bin --cores 3 --transfer-cycles 4294967295")
+    expect result.exit_code == 3 and result.stderr.contains("--max-cycles")
+    expect result.stdout == """
+      3 cores stopped unfinished after 1,000,000,000 cycles.
+
+      commits   0
+      aborts    0
+      give-ups  0
+
+      time on all cores         cycles   share
+      committed                      0    0.0%
+      wasted                         0    0.0%
+      paused                         0    0.0%
+      queued             1,999,999,983  100.0%
+      other                         55    0.0%
+
+      line   waits      longest  cycles waited
+      64-71      2  999,999,992  1,999,999,983
+
+      """
+  })
+}
+
 // `stet test --thorough` also damages these two files, and checks that nothing panics.
 test "a real source and a real byte program go through every command" with scenarios {
   with_tool(() => {

@@ -3,13 +3,17 @@ import unicode
 import ./core { Cause, Tally }
 import ./machine { Blame, Machine }
 
-pub data Detail { top_addresses: Size = 10, per_core: Bool = false, dump: Bool = false }
+pub data Detail { top: Size = 10, per_core: Bool = false, dump: Bool = false }
 
 pub fn describe(machine: Machine, detail: Detail) -> Text {
   var sections: List<Text> = [headline(machine), outcomes(machine), cycles(machine)]
   if total(machine, tally => tally.aborts) > 0 { sections.push(causes(machine)) }
-  if detail.top_addresses > 0 and not machine.by_address.is_empty() {
-    sections.push(addresses(machine, detail.top_addresses))
+  if detail.top > 0 and not machine.by_address.is_empty() {
+    sections.push(addresses(machine, detail.top))
+  }
+
+  if detail.top > 0 and not machine.queues.by_line.is_empty() {
+    sections.push(lines(machine, detail.top))
   }
 
   if detail.per_core { sections.push(per_core(machine)) }
@@ -40,15 +44,13 @@ fn cycles(machine: Machine) -> Text {
   committed = total(machine, tally => tally.committed_cycles)
   wasted = total(machine, tally => tally.wasted_cycles)
   paused = total(machine, tally => tally.paused_cycles)
+  queued = total(machine, tally => tally.queued_cycles)
+  var parts: List<(Str, Int)> = [("committed", committed), ("wasted", wasted), ("paused", paused)]
+  if machine.config.transfer_cycles > 0 { parts.push(("queued", queued)) }
+  parts.push(("other", whole - committed - wasted - paused - queued))
+
   var rows: List<List<Text>> = [["time on all cores", "cycles", "share"]]
-  for (label, part) in [
-    ("committed", committed),
-    ("wasted", wasted),
-    ("paused", paused),
-    ("other", whole - committed - wasted - paused),
-  ] {
-    rows.push([label, part.with_commas(), percent(part, whole)])
-  }
+  for (label, part) in parts { rows.push([label, part.with_commas(), percent(part, whole)]) }
 
   columns(rows)
 }
@@ -74,6 +76,21 @@ fn blame_table(machine: Machine, heading: Str, blamed: [(Text, Blame)]) -> Text 
   for (label, blame) in blamed {
     share = percent(blame.aborts, all_aborts)
     rows.push([label, blame.aborts.with_commas(), share, blame.wasted_cycles.with_commas()])
+  }
+
+  columns(rows)
+}
+
+// Lists the lines with the most cycles waited first, and those with equally many in their own
+// order.
+fn lines(machine: Machine, top: Size) -> Text {
+  line_words = machine.config.geometry.line_words
+  ranked = machine.queues.by_line.entry_list().sorted_by(entry => (-entry.value.cycles, entry.key))
+  var rows: List<List<Text>> = [["line", "waits", "longest", "cycles waited"]]
+  for entry in ranked.first_items(top) {
+    (first, waited) = (Int(entry.key) * line_words, entry.value)
+    numbers = [waited.waits, waited.longest, waited.cycles].map(number => number.with_commas())
+    rows.push(["{first}-{first + line_words - 1}"] + numbers)
   }
 
   columns(rows)

@@ -35,7 +35,7 @@ const overflows = """
   """
 
 test "every part of a report" {
-  expect report_on(overflows, Detail { top_addresses: 2, per_core: true, dump: true }) == """
+  expect report_on(overflows, Detail { top: 2, per_core: true, dump: true }) == """
     1 core halted after 1,164 cycles.
 
     commits   1
@@ -106,4 +106,33 @@ test "the shares are of each core's time until it halted, and the dump has every
 
 test "a run of no cycles has no shares, and no tables of aborts" {
   expect report_on("halt", Detail {}).ends_with("other                   0      -\n")
+}
+
+// Each address has a core of its own, which loads it in cycle 0.
+fn report_on_loads(addresses: [Int], top: Size) -> Text {
+  programs = addresses.map(address => assembler.assemble("load r1, [{address}]\nhalt"))
+  config = Config { geometry: Geometry { line_words: 1 }, transfer_cycles: 1000 }
+  var emulated = Machine.new(programs, programs.size, config)
+  emulated.run()
+  describe(emulated, Detail { top })
+}
+
+test "lines are ranked by cycles waited, and the lowest first in a tie" {
+  addresses = [10, 10, 9, 9, 65_535, 65_535, 65_535, 4]
+  top_two = """
+
+    line         waits  longest  cycles waited
+    65535-65535      2    2,000          3,000
+    9-9              1    1,000          1,000
+
+    """
+  expect report_on_loads(addresses, 2).ends_with(top_two)
+  expect report_on_loads(addresses, 9)
+    .ends_with(top_two + "10-10            1    1,000          1,000\n")
+  expect not report_on_loads(addresses, 0).contains("line")
+}
+
+test "if nobody waited there's still a queued row, but no table of lines" {
+  expect report_on_loads([1, 2], 9)
+    .ends_with("queued                  0    0.0%\nother                  60  100.0%\n")
 }
