@@ -3,6 +3,7 @@
 import cores
 import ./core_set { CoreCount }
 import ./isa { Register }
+import ./knob { Knob }
 import ./machine { Config, Fault, Machine }
 import ./memory { Address }
 import ./program { Program }
@@ -13,8 +14,8 @@ const default_turns_per_check = 4096
 
 pub data Contender { name: Text, program: Program }
 
-// The value that one row of the table gives to a param.
-pub data Param { register: Register, value: u32 }
+// The value that one row of the table gives to a param, or to an option that accepts it.
+pub type Setting = param(register: Register, value: u32) | hardware(knob: Knob, value: Int)
 
 // Both ends are included.
 pub data AddressRange { first: Address, last: Address } where first <= last
@@ -23,7 +24,7 @@ pub data Plan {
   baseline: Contender,
   challenger: Contender,
   core_counts: List<CoreCount>,
-  rows: List<Param?>,  // A row of none runs the programs as they are.
+  rows: List<Setting?>,  // A row of none runs the programs as they are.
   config: Config,
   checked: AddressRange?,  // These are the words that both programs have to leave the same.
   turns_per_check: Size = default_turns_per_check,
@@ -41,19 +42,30 @@ pub type Comparison { plan: Plan, cells: List<Cell>, outcomes: List<Outcome> }
   claim @outcomes.size == @cells.size
 
 // A fault in one of the runs, with what it takes to repeat that run.
-pub data RunFault { name: Text, core_count: CoreCount, param: Param?, fault: Fault }
+pub data RunFault { name: Text, core_count: CoreCount, setting: Setting?, fault: Fault }
 
 pub RunFault is Shown {
-  fn text(self) -> Text { "{@name} with {run_options(@core_count, @param)}: {@fault}" }
+  fn text(self) -> Text {
+    "{@name} with {run_options(@core_count, @setting)}: {@fault}"
+  }
 }
 
 // Returns the options with which `run` repeats one of a cell's runs.
-fn run_options(core_count: CoreCount, param: Param?) -> Text {
-  setting = if param is some(given) { " --set {given.label()}" } else { "" }
-  "--cores {core_count}{setting}"
+fn run_options(core_count: CoreCount, setting: Setting?) -> Text {
+  options = "--cores {core_count}"
+  given = setting else return options
+  match given {
+    :param(_, _) => "{options} --set {given.label()}"
+    :hardware(knob, value) => "{options} --{knob.option} {value}"
+  }
 }
 
-fn Param.label(self) -> Text { "r{@register}={@value}" }
+fn Setting.label(self) -> Text {
+  match self {
+    :param(register, value) => "r{register}={value}"
+    :hardware(knob, value) => "{knob.option}={value}"
+  }
+}
 
 // The fault in the earliest cell so far, which the threads share. Earlier cells don't stop for it,
 // so the one that's left at the end doesn't depend on which thread was quicker.
@@ -73,15 +85,15 @@ fn FirstFault.is_wanted(self, cell: Size) -> Bool {
 fn FirstFault.first(self) -> RunFault? { @found.map(((_, fault)) => fault) }
 
 // One place in the table. They're numbered row by row.
-data Cell { number: Size, param: Param?, core_count: CoreCount }
+data Cell { number: Size, setting: Setting?, core_count: CoreCount }
 
 // The runs are independent, so they're spread over the host's threads. Fails with the first
 // RunFault in the table's order.
 pub fn compare(take plan: Plan) -> Comparison {
   var cells = List<Cell>()
-  for param in plan.rows {
+  for setting in plan.rows {
     for core_count in plan.core_counts {
-      cells.push(Cell { number: cells.size, param, core_count })
+      cells.push(Cell { number: cells.size, setting, core_count })
     }
   }
 
@@ -98,13 +110,20 @@ pub fn compare(take plan: Plan) -> Comparison {
 
 // Returns the machine as the run left it. A fault cuts the run short, but then no table is printed.
 fn run(contender: Contender, cell: Cell, plan: Plan) -> Machine {
-  Cell { number, param, core_count } = cell
-  var adjusted = copy contender.program
-  if param is some(given) { adjusted.set_param(given.register, given.value) }
-  var emulated = Machine.new([adjusted], core_count, plan.config)
+  Cell { number, setting, core_count } = cell
+  var adjusted = copy contender.program, config = plan.config
+  match setting {
+    some(:param(register, value)) => adjusted.set_param(register, value)
+    some(:hardware(knob, value)) => {
+      config = knob.apply(config, value) else panic("a row's option accepts its value")
+    }
+    none => {}
+  }
+
+  var emulated = Machine.new([adjusted], core_count, config)
   while Faults.is_wanted(number) {
     goes_on = emulated.take_turns(plan.turns_per_check) catch fault {
-      Faults.record(number, RunFault { name: contender.name, core_count, param, fault })
+      Faults.record(number, RunFault { name: contender.name, core_count, setting, fault })
       return emulated
     }
 
@@ -172,14 +191,14 @@ pub fn Comparison.describe_difference(self) -> Text? {
   (cell, word) = try @first_difference()
   before = "{word.baseline} after {@plan.baseline.name}"
   after = "{word.challenger} after {@plan.challenger.name}"
-  "with {run_options(cell.core_count, cell.param)}: word {word.address} is {before}, but {after}"
+  "with {run_options(cell.core_count, cell.setting)}: word {word.address} is {before}, but {after}"
 }
 
 pub fn Comparison.describe(self) -> Text {
   width = @plan.core_counts.size
   var rows: List<List<Text>> = [["cores"] + @plan.core_counts.map(count => "{count}")]
-  for at, param in @plan.rows {
-    label = param.map(given => given.label()) else "speedup"
+  for at, setting in @plan.rows {
+    label = setting.map(given => given.label()) else "speedup"
     rows.push([label] + @outcomes[at * width..(at + 1) * width].map(each => each.label()))
   }
 

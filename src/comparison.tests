@@ -12,7 +12,7 @@ fn plan_with(values: [u32], config: Config = Config {}) -> Plan {
     baseline: contender("a", "cores r2\nmul r2, r2, 100\nsub r2, r2, 3\nwork r2\nhalt"),
     challenger: contender("b", "param r1, 1\ndiv r2, r1, r1\nsub r1, r1, 3\nwork r1\nhalt"),
     core_counts: [1, 2, 8],
-    rows: values.map(value => some(Param { register: 1, value })),
+    rows: values.map(value => some(Setting.param(1, value))),
     config,
     checked: all_memory,
   }
@@ -52,7 +52,7 @@ test "a fault names the run that it was in" {
   expect compare(plan_with([50, 0])) fails RunFault {
     name: "b",
     core_count: 1,
-    param: some(Param { value: 0, .. }),
+    setting: some(:param(1, 0)),
     ..,
   }
 }
@@ -127,7 +127,7 @@ test "checking only replaces the speedups of the cells that differ, and names th
   plan = Plan {
     ..plan_for(storing(a), storing(b)),
     core_counts: [2, 1],
-    rows: rows.map(value => some(Param { register: 1, value })),
+    rows: rows.map(value => some(Setting.param(1, value))),
     checked: AddressRange { first, last },
   }
 
@@ -193,7 +193,7 @@ test "the first fault in the table ends a comparison, whatever the later runs wo
 
   simulate(only: [], () => {
     compared = compare(plan) catch fault {
-      expect first is some(fate) and fault.param?.value == fate.param
+      expect first is some(fate) and fault.setting == Setting.param(1, fate.param)
       return
     }
 

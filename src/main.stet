@@ -3,9 +3,10 @@ import cli
 import io
 import system
 import ./assembler
-import ./comparison { AddressRange, Contender, Param }
+import ./comparison { AddressRange, Contender, Setting }
 import ./core_set { CoreCount }
 import ./isa { Register }
+import ./knob { Knob }
 import ./machine { Config, CycleLimit, Delay, Machine, TransferDelay }
 import ./memory { Address, Geometry, LineWords, TableSize }
 import ./program { Program }
@@ -35,9 +36,11 @@ data RunOptions {
 
 data CompareOptions {
   cores: Text = "1,2,4,8,16,32,64",  // the numbers of cores to try, with a column for each
-  vary: (Text, Text)?,               // the values to try for a param, with a row for each
-  set: List<(Text, Text)>,           // give a value to the param instruction for a register
-  check: Text = "0-65535",           // the addresses where the final memory has to agree, or none
+  // the values to try, with a row for each. NAME is a param's register, or transfer-cycles,
+  // miss-cycles, abort-cycles, line-words, read-entries or write-entries
+  vary: (Text, Text)?,
+  set: List<(Text, Text)>,  // give a value to the param instruction for a register
+  check: Text = "0-65535",  // the addresses where the final memory has to agree, or none
 }
 
 data Hardware {
@@ -59,7 +62,7 @@ RunOptions is cli.Cli { set as "--set REGISTER=VALUE" }
 
 CompareOptions is cli.Cli {
   cores as "--cores N,N",
-  vary as "--vary REGISTER=VALUES",
+  vary as "--vary NAME=VALUES",
   set as "--set REGISTER=VALUE",
   check as "--check FIRST-LAST"
 }
@@ -155,10 +158,9 @@ fn compare_programs(
   core_counts = options.cores.split(',').map(text => parse_core_count(text))
   checked = parse_check(options.check)
   programs = read_programs([baseline, challenger], options.set)
-  var rows: List<Param?> = [none]
+  var rows: List<Setting?> = [none]
   if options.vary is some((name, values)) {
-    register = param_register(programs, name)
-    rows = values.split(',').map(text => some(Param { register, value: param_value(text) }))
+    rows = values.split(',').map(text => some(parse_setting(name, text, programs, config)))
   }
 
   compared = comparison.compare(comparison.Plan {
@@ -175,6 +177,24 @@ fn compare_programs(
   print(compared.describe())
   if compared.describe_difference() is some(message) { fail Failure.differs(message) }
   if not compared.is_complete() { fail Failure.unfinished(config.max_cycles) }
+}
+
+// Reads one of the values of --vary.
+fn parse_setting(name: Str, text: Str, programs: [Program], config: Config) -> Setting {
+  if isa.parse_register(name) is not none {
+    return :param(param_register(programs, name), param_value(text))
+  }
+
+  knob = Knob.all.first_where(each => each.option == name) else {
+    options = Knob.all.map(each => each.option).join(", ")
+    fail Failure.bad_usage("'{name}' isn't a register from r0 to r15, or one of {options}")
+  }
+
+  if text.to_int() is some(value) and knob.apply(config, value) is not none {
+    return :hardware(knob, value)
+  }
+
+  fail Failure.bad_usage("'{text}' isn't a value that --{name} takes (see --help)")
 }
 
 fn parse_core_count(text: Str) -> CoreCount {

@@ -56,7 +56,7 @@ fn against_one_lock(source: Str) -> comparison.Comparison {
     baseline: Contender { name: "lock", program: assembler.assemble(one_lock.utf8_lossy()) },
     challenger: Contender { name: "tx", program: assembler.assemble(source) },
     core_counts: [32],
-    rows: [comparison.Param { register: 15, value: 20 }],
+    rows: [comparison.Setting.param(15, 20)],
     config: Config {},
     checked: comparison.AddressRange { first: 0, last: 65_535 },
   })
