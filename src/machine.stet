@@ -133,15 +133,22 @@ pub fn Machine.take_turns(edit self, count: Int) -> Bool {
   proved require @is_in_step()
   claim if succeeds { @is_in_step() and (result or @is_over()) }
 
-  for _ in 0..count {
-    if not @take_turn() { return false }
+  // The compiler makes a copy of take_turn for each loop, so a run without queues pays nothing.
+  if @config.transfer_cycles > 0 {
+    for _ in 0..count {
+      if not @take_turn(has_queues: true) { return false }
+    }
+  } else {
+    for _ in 0..count {
+      if not @take_turn(has_queues: false) { return false }
+    }
   }
 
   true
 }
 
 // Lets the next core go, or returns false if the run is over.
-inline fn Machine.take_turn(edit self) -> Bool {
+inline fn Machine.take_turn(edit self, has_queues: Bool) -> Bool {
   proved require @is_in_step()
   claim if succeeds { @is_in_step() and (result or @is_over()) }
 
@@ -160,14 +167,7 @@ inline fn Machine.take_turn(edit self) -> Bool {
     }
   }
 
-  if @config.transfer_cycles > 0 {
-    if @line_to_wait_for(turn, instruction) is some(line) {
-      @wait(turn, line)
-      return true
-    }
-
-    @end_wait(id, turn)
-  }
+  if has_queues and not @may_start(turn, instruction) { return true }
 
   @execute(id, instruction) catch mistake {
     fail Fault { core: id, cycle: turn.cycle, pc, instruction, mistake }
@@ -184,20 +184,26 @@ inline fn Machine.take_turn(edit self) -> Bool {
   true
 }
 
+// Either ends any wait of the core's and returns true, or has it wait in place of taking its turn.
+inline fn Machine.may_start(edit self, turn: Turn, instruction: Instruction) -> Bool {
+  line = @line_to_wait_for(turn, instruction) else {
+    @end_wait(turn.core, turn)
+    return true
+  }
+
+  @queues.join(turn.core, line, turn.cycle)
+  limit = @config.max_cycles
+  is_first = @queues.first(line) == turn.core
+  @schedule.put(turn.core, if is_first { min(@queues.free_at(line), limit) } else { limit })
+  false
+}
+
 // Returns the instruction's line, if it would miss on it and can't start yet.
 inline fn Machine.line_to_wait_for(self, turn: Turn, instruction: Instruction) -> u16? {
   if not instruction.op.is_access { return none }
   line = @memory.line_of(try Address.of(@cores[turn.core].value_of(instruction.x)))
   is_hit = @caches.hits(turn.core, line, access_of(instruction))
   if is_hit or @queues.admits(turn.core, line, turn.cycle) { none } else { line }
-}
-
-// Has the core wait in the line's queue, in place of taking its turn.
-fn Machine.wait(edit self, turn: Turn, line: u16) {
-  @queues.join(turn.core, line, turn.cycle)
-  limit = @config.max_cycles
-  is_first = @queues.first(line) == turn.core
-  @schedule.put(turn.core, if is_first { min(@queues.free_at(line), limit) } else { limit })
 }
 
 // Takes the core out of any queue that it's in. Whoever is then first tries the line at its next
@@ -390,7 +396,7 @@ inline fn Machine.access(edit self, id: CoreId, instruction: Instruction, addres
   if instruction.op is not :store { accessor.set(instruction.a, found) }
   line = @memory.line_of(address)
   is_hit = @caches.fetch(id, line, access)
-  if not is_hit {
+  if @config.transfer_cycles > 0 and not is_hit {
     @queues.occupy(line, accessor.clock + @config.transfer_cycles)
   }
 

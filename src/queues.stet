@@ -8,11 +8,13 @@ pub data Wait { line: u16, since: Int }
 // The waits for one line that have ended, and lasted at least a cycle.
 pub data Waited { waits: Int = 0, longest: Int = 0, cycles: Int = 0 }
 
-data Line { free_at: Int = 0, waiters: CoreSet = 0 }
+type Waits = [Wait?; max_cores]  // Each core has one at most.
+
+data Line { free_at: Int = 0, waiters: CoreSet = 0, first: CoreId? = none }
 
 pub type Queues {
   lines: List<Line>,
-  pub readonly waits: [Wait?; max_cores] = [none; max_cores],  // Each core has one at most.
+  pub readonly waits: Waits = [none; max_cores],
   pub readonly by_line: Map<u16, Waited> = Map(),
 }
 
@@ -22,18 +24,7 @@ pub fn Queues.new(line_count: Size) -> Queues { Queues { lines: List.filled(line
 pub inline fn Queues.free_at(self, line: u16) -> Int { @lines[line].free_at }
 
 // Returns the waiter that arrived first, and the lowest of those in a tie.
-pub fn Queues.first(self, line: u16) -> CoreId? {
-  var first: CoreId? = none, earliest = 0
-  for core in core_set.members(@lines[line].waiters) {
-    since = @waits[core]?.since else panic("a line's waiters are waiting")
-    if first is none or since < earliest {
-      first = core
-      earliest = since
-    }
-  }
-
-  first
-}
+pub inline fn Queues.first(self, line: u16) -> CoreId? { @lines[line].first }
 
 // Whether the line is free in this cycle, with nobody ahead of the core.
 pub inline fn Queues.admits(self, core: CoreId, line: u16, now: Int) -> Bool {
@@ -48,6 +39,7 @@ pub fn Queues.join(edit self, core: CoreId, line: u16, now: Int) {
   if @waits[core] is not none { return }
   @waits[core] = Wait { line, since: now }
   @lines[line].waiters |= only(core)
+  @lines[line].first = earliest(@waits, only(core) | only(@lines[line].first else core))
 }
 
 // Ends and counts the core's wait, and returns its line. Returns none if it wasn't waiting.
@@ -55,8 +47,22 @@ pub fn Queues.leave(edit self, core: CoreId, now: Int) -> u16? {
   Wait { line, since } = try @waits[core]
   @waits[core] = none
   @lines[line].waiters &= ~only(core)
+  @lines[line].first = earliest(@waits, @lines[line].waiters)
   if now > since { @by_line.get_or_insert(line, Waited {}).add(now - since) }
   line
+}
+
+inline fn earliest(waits: Waits, waiters: CoreSet) -> CoreId? {
+  var first: CoreId? = none, arrival = 0
+  for core in core_set.members(waiters) {
+    since = waits[core]?.since else panic("a line's waiters are waiting")
+    if first is none or since < arrival {
+      first = core
+      arrival = since
+    }
+  }
+
+  first
 }
 
 fn Waited.add(edit self, cycles: Int) {
