@@ -103,9 +103,19 @@ pub fn Core.advance(edit self, cycles: Size) {
   @clock += cycles
 }
 
+// Whether this is `was` with nothing changed but the time. That's counted once: as queued, or else
+// with the transaction when it ends.
+pub spec fn Core.has_only_waited(self, was: Core) -> Bool {
+  queued = if was.checkpoint is none { @clock - was.clock } else { 0 }
+  @tally.queued_cycles == was.tally.queued_cycles + queued
+    and @tally == Tally { ..was.tally, queued_cycles: @tally.queued_cycles }
+    and (@registers, @pc, @checkpoint, @birth) == (was.registers, was.pc, was.checkpoint, was.birth)
+}
+
 // Catches up after a wait for a line, during which the clock stood still.
 pub fn Core.wait_until(edit self, cycle: Int) {
   require cycle >= @clock
+  claim @clock == cycle and @has_only_waited(old self)
 
   if @checkpoint is none { @tally.queued_cycles += cycle - @clock }
   @clock = cycle

@@ -25,6 +25,11 @@ pub Members is Iterator {
       old @unvisited == 0 and @unvisited == 0
     }
 
+    // The lowest comes first.
+    claim if result is some(core) {
+      every each in 0..core { not has(old @unvisited, each) }
+    }
+
     if @unvisited == 0 { return none }
     lowest = @unvisited.trailing_zeros()
     @unvisited &= @unvisited - 1

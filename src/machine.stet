@@ -16,7 +16,7 @@ import ./core_set { CoreCount, CoreId, CoreSet, has }
 import ./isa { Instruction }
 import ./memory { Access, Address, Geometry, Memory }
 import ./program { Program }
-import ./queues { Queues }
+import ./queues { Queues, Wait }
 import ./schedule { Schedule, Turn }
 
 // This is as far as the clock goes. It leaves room for a schedule's keys, and for sums over cores.
@@ -76,7 +76,13 @@ pub type Machine {
   claim @cores.size <= core_set.max_cores and @memory.core_count() == @cores.size
   claim @memory.geometry == @config.geometry
   claim every id, each in @cores { each.id == id }
-  claim every id in @cores.size..core_set.max_cores { @schedule.due(id) is none }
+  claim every id in @cores.size..core_set.max_cores {
+    @schedule.due(id) is none and @queues.waits[id] is none
+  }
+
+  // Nobody waits unless a miss keeps its line busy.
+  claim @config.transfer_cycles > 0
+    or every id in 0..core_set.max_cores { @queues.waits[id] is none }
 
   // No two transactions share an age: of any two, exactly one is the older.
   claim every j, second in @cores {
@@ -149,8 +155,28 @@ pub fn Machine.take_turns(edit self, count: Int) -> Bool {
 
 // Lets the next core go, or returns false if the run is over.
 inline fn Machine.take_turn(edit self, has_queues: Bool) -> Bool {
-  proved require @is_in_step()
+  proved require @is_in_step() and has_queues == (@config.transfer_cycles > 0)
   claim if succeeds { @is_in_step() and (result or @is_over()) }
+
+  // A miss is only made once its line is free, and never ahead of a core that was waiting first.
+  claim every line: u16 {
+    if has_queues and @has_missed_on(old self, line) {
+      (old @schedule).next() is some(taken)
+        and not (old @queues).holds_up(taken.core, line, taken.cycle)
+    }
+  }
+
+  // It then keeps the line busy, and nothing frees it sooner.
+  claim @has_occupied_lines(old self, (old @schedule).next()?.cycle else 0)
+
+  // While the run goes on, a waiter keeps its place until it's aborted or its own turn comes.
+  claim if succeeds and result {
+    every other, was in old @cores {
+      (old @schedule).next()?.core == other
+        or @cores[other].tally.aborts > was.tally.aborts
+        or @queues.waits[other] == old @queues.waits[other]
+    }
+  }
 
   turn = @schedule.next() else return false
   id = turn.core
@@ -186,15 +212,49 @@ inline fn Machine.take_turn(edit self, has_queues: Bool) -> Bool {
 
 // Either ends any wait of the core's and returns true, or has it wait in place of taking its turn.
 inline fn Machine.may_start(edit self, turn: Turn, instruction: Instruction) -> Bool {
+  proved require @is_in_step() and @is_next_turn(turn) and @config.transfer_cycles > 0
+  proved require instruction.op is :halt or not @is_at_halt(turn.core)
+  claim if result {
+    @is_turn_of(turn.core)
+      and @is_at(turn.cycle, turn.core)
+      and @cores[turn.core].clock == turn.cycle
+  } else {
+    @is_in_step()
+  }
+
+  claim @cores.size == old @cores.size
+    and @missed_line(turn.core, instruction) == (old self).missed_line(turn.core, instruction)
+  claim every line: u16 { @queues.busy_until(line) == (old @queues).busy_until(line) }
+  claim every other, was in old @cores {
+    other == turn.core
+      or (@cores[other] == was and @queues.waits[other] == old @queues.waits[other])
+  }
+
+  // An access waits exactly when it would miss on a line that's busy, or has a waiter ahead of it.
+  claim result
+    == not ((old self).missed_line(turn.core, instruction) is some(missed)
+      and (old @queues).holds_up(turn.core, missed, turn.cycle))
+
+  // Waiting changes nothing that a transaction's rules are about.
+  claim @memory == old @memory and @cores[turn.core].has_only_waited(old @cores[turn.core])
+
+  // Until it starts it has no effect, and it keeps the place that it got when it arrived.
+  claim if not result {
+    identical(self, Machine { ..old self, queues: @queues, schedule: @schedule })
+      and (old self).missed_line(turn.core, instruction) is some(missed)
+      and @queues.waits[turn.core]
+        == (old @queues.waits[turn.core] else Wait { line: missed, since: turn.cycle })
+  }
+
   line = @line_to_wait_for(turn, instruction) else {
     @end_wait(turn.core, turn)
     return true
   }
 
-  @queues.join(turn.core, line, turn.cycle)
   limit = @config.max_cycles
-  is_first = @queues.first(line) == turn.core
-  @schedule.put(turn.core, if is_first { min(@queues.free_at(line), limit) } else { limit })
+  due = if @queues.is_next(turn.core, line) { min(@queues.free_at(line), limit) } else { limit }
+  @queues.join(turn.core, line, turn.cycle)
+  @schedule.put(turn.core, due)
   false
 }
 
@@ -209,16 +269,42 @@ inline fn Machine.line_to_wait_for(self, turn: Turn, instruction: Instruction) -
 // Takes the core out of any queue that it's in. Whoever is then first tries the line at its next
 // turn after this one, since the line may be left free.
 fn Machine.end_wait(edit self, id: CoreId, turn: Turn) {
+  claim @cores.size == old @cores.size and not @is_waiting(id)
+  claim every line: u16 { @queues.busy_until(line) == (old @queues).busy_until(line) }
+  claim every other, was in old @cores {
+    other == id or (@cores[other] == was and @queues.waits[other] == old @queues.waits[other])
+  }
+
+  claim every other in 0..@cores.size {
+    if other != id
+        and turn.cycle <= @config.max_cycles
+        and (old self).is_due_from(other, turn.cycle) {
+      @is_due_from(other, turn.cycle)
+    }
+  }
+
   line = @queues.leave(id, turn.cycle) else return
   @cores[id].wait_until(turn.cycle)
   next = @queues.first(line) else return
-  @schedule.put(next, if next > turn.core { turn.cycle } else { turn.cycle + 1 })
+  cycle = if next > turn.core { turn.cycle } else { turn.cycle + 1 }
+  @schedule.put(next, min(cycle, @config.max_cycles))
 }
 
 // Ends the waits that have lasted until the limit on cycles. Their accesses aren't made.
 fn Machine.end_all_waits(edit self) {
+  proved require @is_in_step()
+    and every id in 0..@cores.size { @is_due_from(id, @config.max_cycles) }
+  claim @is_in_step() and @cores.size == old @cores.size
+  claim @memory == old @memory
+  claim every id, was in old @cores { not @is_waiting(id) and @cores[id].has_only_waited(was) }
+
   limit = @config.max_cycles
   for id in 0..@cores.size {
+    invariant @is_in_step() and @cores.size == old @cores.size
+    invariant every other, was in old @cores {
+      (other >= id or not @is_waiting(other)) and @cores[other].has_only_waited(was)
+    }
+
     if @queues.leave(id, limit) is not none { @cores[id].wait_until(limit) }
   }
 }
@@ -318,6 +404,23 @@ inline fn Machine.execute(edit self, id: CoreId, instruction: Instruction) {
     }
   }
 
+  // An abort ends its core's wait, and every other waiter keeps its place.
+  claim if succeeds {
+    every other in 0..@cores.size {
+      is_aborted = (old self).abort_code(id, instruction, other) is not none
+      @queues.waits[other] == if is_aborted { none } else { old @queues.waits[other] }
+    }
+  }
+
+  // Only a miss that's made moves its line, or makes it busy.
+  claim @has_occupied_lines(old self, old @cores[id].clock)
+  claim every line: u16 {
+    if @has_missed_on(old self, line) {
+      (old self).missed_line(id, instruction) == line
+        and (old self).abort_code(id, instruction, id) is none
+    }
+  }
+
   // No abort is charged to any address but the instruction's own.
   claim every each: Address {
     each == (old @cores)[id].value_of(instruction.x)
@@ -374,6 +477,8 @@ inline fn Machine.access(edit self, id: CoreId, instruction: Instruction, addres
     }
   }
 
+  claim @has_occupied_lines(old self, old @cores[id].clock)
+
   access = access_of(instruction)
   if not @contend(id, address, access) { return }
 
@@ -394,13 +499,25 @@ inline fn Machine.access(edit self, id: CoreId, instruction: Instruction, addres
   }
 
   if instruction.op is not :store { accessor.set(instruction.a, found) }
-  line = @memory.line_of(address)
-  is_hit = @caches.fetch(id, line, access)
-  if @config.transfer_cycles > 0 and not is_hit {
-    @queues.occupy(line, accessor.clock + @config.transfer_cycles)
+  cycles = @fetch(id, @memory.line_of(address), access)
+  @cores[id].advance(cycles)
+}
+
+// Brings the line to the core's cache, and returns the cycles that the access takes.
+inline fn Machine.fetch(edit self, id: CoreId, line: u16, access: Access) -> Delay {
+  proved require id < @cores.size
+  claim @queues.waits == old @queues.waits and @has_occupied_lines(old self, @cores[id].clock)
+  claim every each: u16 {
+    @has_missed_on(old self, each)
+      == (each == line and (old @caches).would_miss(id, line, access is :write))
   }
 
-  accessor.advance(if is_hit { 1 } else { @config.miss_cycles })
+  is_hit = @caches.fetch(id, line, access)
+  if @config.transfer_cycles > 0 and not is_hit {
+    @queues.occupy(line, @cores[id].clock + @config.transfer_cycles)
+  }
+
+  if is_hit { 1 } else { @config.miss_cycles }
 }
 
 inline fn access_of(instruction: Instruction) -> Access {
@@ -456,6 +573,13 @@ inline fn Machine.contend(edit self, id: CoreId, address: Address, access: Acces
     } else {
       @cores[other] == was and @memory.has_same_tables(old @memory, other)
     }
+  }
+
+  // Only the losers stop waiting, and no line is any busier.
+  claim every line: u16 { @queues.busy_until(line) == (old @queues).busy_until(line) }
+  claim every other in 0..@cores.size {
+    is_aborted = (old self).access_code(id, address, access, other) is not none
+    @queues.waits[other] == if is_aborted { none } else { old @queues.waits[other] }
   }
 
   // The loser's registers are restored, and it's told why.
@@ -541,7 +665,17 @@ fn Machine.abort_all(edit self, victims: CoreSet, cause: Cause, address: Address
     }
   }
 
+  claim every line: u16 { @queues.busy_until(line) == (old @queues).busy_until(line) }
+  claim every other in 0..@cores.size {
+    @queues.waits[other] == if has(victims, other) { none } else { old @queues.waits[other] }
+  }
+
   for victim in core_set.members(victims) {
+    invariant every other in 0..@cores.size {
+      is_done = has(victims, other) and not has(_rest.unvisited, other)
+      @queues.waits[other] == if is_done { none } else { old @queues.waits[other] }
+    }
+
     invariant every other in 0..64 {
       if has(_rest.unvisited, other) { has(victims, other) }
     }

@@ -92,6 +92,33 @@ spec fn Machine.has_charged_only(self, was: Machine, cause: Cause, address: Addr
   }
 }
 
+// The line that the core's instruction would miss on, if it started now.
+spec fn Machine.missed_line(self, id: CoreId, instruction: Instruction) -> u16? {
+  if id >= @cores.size or instruction.op is not (:load | :store | :swap | :xadd | :cas) {
+    return none
+  }
+
+  line = @memory.line_of(try Address.of(@cores[id].value_of(instruction.x)))
+  if @caches.would_miss(id, line, instruction.op is not :load) { line } else { none }
+}
+
+// Whether a miss has been made on the line since `was`.
+spec fn Machine.has_missed_on(self, was: Machine, line: u16) -> Bool {
+  @caches.holders_of(line) != was.caches.holders_of(line)
+}
+
+// Whether each line that was missed on in the cycle `now` is busy for --transfer-cycles, and every
+// other line is as busy as it was.
+spec fn Machine.has_occupied_lines(self, was: Machine, now: Int) -> Bool {
+  every line: u16 {
+    if @config.transfer_cycles > 0 and @has_missed_on(was, line) {
+      @queues.busy_until(line) is some(cycle) and cycle == now + @config.transfer_cycles
+    } else {
+      @queues.busy_until(line) == was.queues.busy_until(line)
+    }
+  }
+}
+
 spec fn Machine.is_at_halt(self, id: Int) -> Bool {
   @cores.get(id) is some(each)
     and @program_of.get(id) is some(dealt)
@@ -113,38 +140,65 @@ pub spec fn Machine.is_over(self) -> Bool {
     and @has_halted() == every id in 0..@cores.size { @has_finished(id) }
 }
 
-// Whether the schedule has the core down for the cycle on its own clock, or else it has halted.
+// Whether the schedule has the core down for the cycle on its own clock, or else it has halted, or
+// else it's waiting for a line, until the limit at the latest.
 spec fn Machine.is_scheduled(self, id: Int) -> Bool {
   0 <= id < @cores.size and match @schedule.due(id) {
+    some(cycle) if @is_waiting(id) => cycle <= @config.max_cycles and not @is_at_halt(id)
     some(cycle) => cycle == @cores[id].clock
-    none => @has_finished(id)
+    none => @has_finished(id) and not @is_waiting(id)
   }
+}
+
+spec fn Machine.is_waiting(self, id: Int) -> Bool {
+  0 <= id < core_set.max_cores and @queues.waits[id] is not none
+}
+
+// Whether the core is scheduled, and for no cycle before this one.
+spec fn Machine.is_due_from(self, id: Int, now: Int) -> Bool {
+  @is_scheduled(id) and (@schedule.due(id) else now) >= now
 }
 
 // What holds between instructions. No core is still to run in a cycle before one in which an open
 // transaction began.
 pub spec fn Machine.is_in_step(self) -> Bool {
-  every id, each in @cores {
-    @is_scheduled(id)
-      and every other in @cores { @schedule.due(id) is none or other.has_begun_by(each.clock) }
+  every id in 0..@cores.size {
+    @is_scheduled(id) and every other in @cores {
+      if @schedule.due(id) is some(cycle) { other.has_begun_by(cycle) }
+    }
   }
 }
 
-// Whether the core is the earliest of those that haven't halted, and the lowest in a tie.
+// Whether the core is the earliest of those that haven't halted and aren't waiting for a line, and
+// the lowest in a tie.
 spec fn Machine.is_turn_of(self, id: CoreId) -> Bool {
-  id < @cores.size and @schedule.due(id) is not none and every other, each in @cores {
-    @schedule.due(other) is none or (@cores[id].clock, id) <= (each.clock, other)
-  }
+  id < @cores.size
+    and @schedule.due(id) is not none
+    and not @is_waiting(id)
+    and every other, each in @cores {
+      @schedule.due(other) is none
+        or @is_waiting(other)
+        or (@cores[id].clock, id) <= (each.clock, other)
+    }
+}
+
+// Whether the turn is the schedule's earliest, and within the limit on cycles.
+spec fn Machine.is_next_turn(self, turn: Turn) -> Bool {
+  turn.cycle <= @config.max_cycles
+    and @schedule.due(turn.core) == turn.cycle
+    and every other in 0..@cores.size {
+      if @schedule.due(other) is some(cycle) { (turn.cycle, turn.core) <= (cycle, other) }
+    }
 }
 
 // What holds while one core runs an instruction in the cycle `now`.
 spec fn Machine.is_at(self, now: Int, running: CoreId) -> Bool {
-  every id, each in @cores {
+  now <= @config.max_cycles and every id, each in @cores {
     each.has_begun_by(now)
       and if id == running {
-        each.clock >= now
+        each.clock >= now and not @is_waiting(id)
       } else {
-        @is_scheduled(id) and (@schedule.due(id) is none or each.clock >= now)
+        @is_due_from(id, now)
       }
   }
 }
