@@ -69,3 +69,32 @@ code=0
 "$PROGRAM" run forever.bin --cores 64 --max-cycles 1000000000000000 > out 2> err || code=$?
 [ "$code" = 3 ]
 expect_line 'paused +64,000,[0-9,]+ +100.0%'
+
+# Every core but the first queues for every line, since each is quicker than the one ahead of it.
+cat > queue.s <<'END'
+        core r2
+        set r3, 64
+        sub r3, r3, r2
+next:   set r2, 1
+        xadd r2, [r1]
+        work r3
+        add r1, r1, 1
+        jlt r1, 65536, next
+        halt
+END
+"$PROGRAM" asm queue.s -o queue.bin
+slowest='--cores 64 --line-words 1 --max-cycles 1000000000000000'
+"$PROGRAM" run queue.bin $slowest --transfer-cycles 4294967295 --top 65536 --dump > out
+expect_line '0-0 +63 +270,582,939,585 +8,658,654,066,720'
+[ "$(grep -cE '^[0-9]+-[0-9]+ +63 ' out)" = 65536 ]
+[ "$(grep -c '^\[[0-9]*\] 64$' out)" = 65536 ]
+"$PROGRAM" compare queue.bin queue.bin $slowest --vary transfer-cycles=0,4294967295 > out
+expect_line 'transfer-cycles=4294967295 +1.00x'
+
+# The cores queue for one line until the end of the clock, and the long waits take no time.
+printf 'again: xadd r1, [0]\npause 0xffffffff\njump again\n' > crowd.s
+"$PROGRAM" asm crowd.s -o crowd.bin
+code=0
+timeout 30 "$PROGRAM" run crowd.bin $slowest --transfer-cycles 4294967295 > out 2> err || code=$?
+[ "$code" = 3 ]
+expect_line 'queued +62,99[0-9](,[0-9]{3}){4} +98.4%'
