@@ -69,6 +69,59 @@ Each takes `--help`. The exit code is 1 for a mistake in a program, 2 for a bad 
 `--max-cycles` is 1,000,000,000 by default, so a stuck program ends with a report, though on 64 cores
 that can take minutes. The option goes up to 10^15.
 
+### Queuing for a line
+
+By default any number of cores can miss on one line at once, which flatters spinning on a lock. With
+`--transfer-cycles N`, from 0 to 4294967295, a miss keeps its line busy for N cycles, and other misses
+queue for it. When N is above 0, the report shows that:
+
+    $ tmp/main asm examples/item_locks.s -o tmp/items.bin
+    $ tmp/main run tmp/items.bin --cores 16 --transfer-cycles 30 --top 2
+    16 cores halted after 4,424,369 cycles.
+
+    commits   0
+    aborts    0
+    give-ups  0
+
+    time on all cores      cycles  share
+    committed                   0   0.0%
+    wasted                      0   0.0%
+    paused              8,425,320  13.8%
+    queued             42,661,476  69.6%
+    other              10,171,466  16.6%
+
+    line         waits  longest  cycles waited
+    1024-1031  141,807      450     42,338,230
+    1048-1055    2,532      180        167,626
+
+*Queued* is waiting outside a transaction. A wait inside one counts as its other cycles do. The last
+table ranks the lines by cycles waited, the lowest first in a tie, and shows each as its first and last
+address. It counts every wait of at least one cycle, in a transaction or not, however it ended. `--top`
+limits it as it does the addresses, and it's left out if it has no rows.
+
+### Trying several machines
+
+The timings are invented, so see whether the winner depends on them. In place of a register,
+`--vary` takes `transfer-cycles`, `miss-cycles`, `abort-cycles`, `line-words`, `read-entries` or
+`write-entries`. Each row runs both programs with that value, even if the option was also given.
+Here are transactions against a lock for each item:
+
+    $ tmp/main compare tmp/items.bin tmp/tx.bin --vary transfer-cycles=0,10,30,100
+    Speedup of tmp/tx.bin over tmp/items.bin. A * marks where it wins.
+
+    cores                    1       2       4       8      16      32       64
+    transfer-cycles=0    0.96x   0.98x  *1.05x  *1.07x   0.96x   0.26x    0.25x
+    transfer-cycles=10   0.96x   0.98x  *1.06x  *1.15x  *1.79x  *2.26x   *4.61x
+    transfer-cycles=30   0.96x  *1.01x  *1.25x  *2.55x  *4.10x  *5.66x  *11.01x
+    transfer-cycles=100  0.96x  *1.04x   0.85x   0.41x   0.27x   0.23x    0.22x
+
+On 16 cores or more, the winner changes twice. At 10 and 30, a lock's holder has to queue behind the
+cores that are spinning on it. At 100, its whole order fits in the time that it has the line to itself,
+so the locks win again.
+
+A message about a cell gives the option, as in `with --cores 2 --transfer-cycles 10`. Any other name,
+or a value that the option would refuse, exits with 2 before anything runs.
+
 ### Checking the results
 
 A program that loses sales can be the faster one. So in each cell where both programs halt, `compare`
@@ -105,9 +158,17 @@ and within a cycle the lower core goes first.
   access from outside one, 3 or 4 for a full read or write table, and 5 + 256x for `abort x`.
 - **Time.** An instruction takes 1 cycle, `halt` none, `begin` and `commit` 4, a rollback 20
   (`--abort-cycles`) and a cache miss 30 (`--miss-cycles`). A read misses unless the core has a copy
-  of the line, and a write unless it has the only one. Caches never fill, and misses don't queue
-  behind each other, so a contended line is cheaper here than on a real chip. These timings are
+  of the line, and a write unless it has the only one. Caches never fill. These timings are
   invented, not measured, and they decide which program wins.
+- **Queues.** A miss that starts in cycle t keeps its line busy until t + N (`--transfer-cycles`),
+  and still takes `--miss-cycles` from its start. N is 0 by default, so a contended line is then
+  cheaper than on a real chip. A hit never waits, and doesn't make its line busy. An access that
+  would miss, in a transaction or not, waits if its line is busy or has waiters. They go in order of
+  arrival, the lower core first in a tie, whatever their ages. Each starts at its core's usual turn
+  in a cycle, as soon as the line is free and nobody is ahead of it.
+- **A waiting access** has no effect. Overflow and conflicts are judged, and memory is read, when it
+  starts, and if it loses or overflows it leaves the line free. An abort ends its core's wait at once,
+  and gives up its place. `--max-cycles` ends a wait at the limit, with the access not made.
 
 ### Instructions
 
@@ -139,8 +200,9 @@ four of x. Numbers are little-endian, and unused fields are zero.
 ## What's proved, and what's only tested
 
 These are proved of the accesses, `begin`, `commit`, `abort` and `giveup`, for any program, number
-of cores and options. The claims start at `Machine.execute` in src/machine.stet, and
-src/machine_rules.stet has their terms. A conflict is judged by the cores' own tables.
+of cores and options. The claims start at `Machine.take_turn` and `Machine.execute` in
+src/machine.stet, and src/machine_rules.stet has their terms. A conflict is judged by the cores' own
+tables.
 
 - **All or none.** A transaction's instructions leave shared memory alone, apart from `commit`,
   which makes every word what the transaction saw. A core sees its own writes and never another's
@@ -158,15 +220,20 @@ src/machine_rules.stet has their terms. A conflict is judged by the cores' own t
   table. No table outgrows its size, or has an entry twice.
 - **Accesses.** `load`, `store`, `swap`, `xadd` and `cas` put the values given above in their
   register and their word, and change no other register or word for that core.
-- **Order.** The next core to go is the one with the earliest clock, and the lowest in a tie. These
-  instructions fault exactly as NOTES.md says.
+- **Order.** Of the cores that aren't waiting for a line, the next to go is the one with the earliest
+  clock, and the lowest in a tie. These instructions fault exactly as NOTES.md says.
+- **Queues.** Two misses that are made on one line start at least N cycles apart, and a miss is never
+  made ahead of a core that was waiting first. At its turn, an access waits exactly when it would miss
+  on a line that's busy or has a waiter ahead of it. Only a miss that's made keeps a line busy, and at
+  N = 0 nobody waits. Waiting changes no register, word or table. An abort ends its core's wait, and
+  every other waiter keeps its place.
 - **The end.** A run that has no fault only stops when each core has halted or reached
   `--max-cycles`. It counts as finished exactly when every core got to its `halt` within that limit.
 - **Counts.** Each commit, give-up and abort is counted once, on its own core. When a transaction
-  ends, all of its cycles become committed or wasted. No cycle is counted twice, and no count of
-  cycles is negative, even "other". Aborts and wasted cycles have the same totals by core, by cause
-  and, apart from `abort` instructions, by address. An abort is charged to its own cause, and to the
-  address of the access behind it.
+  ends, all of its cycles become committed or wasted, and a wait outside one is queued. No cycle is
+  counted twice, and no count of cycles is negative, even "other". Aborts and wasted cycles have the
+  same totals by core, by cause and, apart from `abort` instructions, by address. An abort is
+  charged to its own cause, and to the address of the access behind it.
 
 It's also proved that an instruction's bytes read back as that instruction.
 
@@ -188,10 +255,13 @@ and they stop short of these, which are only tested:
   instruction.
 - **Timing:** what each instruction costs, the caches, which cycles count as paused, and that a run
   goes no further than `--max-cycles`.
-- **The report's text:** adding up the cores, the shares, and ranking the addresses.
-- **The rest of `compare`:** reading `--check`, giving each cell its runs, listing the cells by rows,
-  and printing the table and the message. Random pairs of programs are compared with and without
-  checking, and only the cells that should differ may change.
+- **When a waiter gets its turn:** that it starts as soon as it may, and that a long wait takes no
+  longer to emulate. The plain model queues too, and tries each waiter in every cycle.
+- **The report's text:** adding up the cores, the shares, counting each line's waits, and ranking the
+  addresses and the lines.
+- **The rest of `compare`:** reading `--check` and `--vary`, giving each cell its runs, listing the
+  cells by rows, and printing the table and the message. Random pairs of programs are compared with
+  and without checking, and only the cells that should differ may change.
 - **The rest of the command:** the options, the exit codes, the assembler and the opcodes' numbers.
 - **The examples,** including that their fallback lock loses no sale. That's the byte program's job.
 
