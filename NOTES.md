@@ -1,7 +1,13 @@
 # Notes
 
 ## Open questions about the spec
-None.
+**Should `peek` in a transaction be able to cost another core its commit?** The ticket says that `peek`
+never aborts another core's transaction, and that it can be used wherever `load` can. Say that an older
+transaction peeks at a line that a younger one has written. If the younger then commits first, the older
+has to commit on a stale word, against rule 2, or be aborted, against rule 3. The rules win, in just that
+case: both go on after the `peek`, but the younger's `commit` loses if the older is still open. A `peek`
+outside a transaction, as in a display, never costs anyone a commit. If the owner would rather have a
+`peek` that isn't tracked, rule 2 has to make an exception for it.
 
 ## Rules that must always hold
 1. Other cores see all of a transaction's writes or none.
@@ -19,12 +25,18 @@ None.
     miss never overtakes a waiter.
 11. Rules 1 to 7 hold for any `--transfer-cycles`. At 0 nothing waits, and no report mentions queues.
 12. A long wait takes no longer to emulate than a short one.
+13. `peek` never shows a write that another core hasn't committed.
+14. A program without `peek` gives the same report as before there was one, and runs as fast.
 
 ## Other rules that a user would notice
 - A retry lasts until `commit` or `giveup`, since a core can't tell a retry from the next piece of
   work. A program runs `giveup` on its way to the fallback lock.
-- A plain access beats any transaction, even the oldest, since it can't be rolled back. That's what
-  lets a fallback lock shut transactions out.
+- A plain access other than `peek` beats any transaction, even the oldest, since it can't be rolled
+  back. That's what lets a fallback lock shut transactions out.
+- In a transaction, `peek` is a read for all of the rules above. It takes an entry in the read table,
+  can overflow it, and loses to an older writer. Later writes to its line conflict with it.
+- A `commit` that loses to an older transaction's `peek` has cause 1, and takes the time of a rollback
+  in place of its own. It's charged to the first word that it wrote in a line that's still being read.
 - The fallback lock is the byte program's job. The machine has no retry limit and no lock of its own.
 - The timings are invented, and README.md has to say so.
 - A fault ends the whole run with no report, even inside a transaction. The faults are a division by
