@@ -18,7 +18,7 @@ fn random_instruction(edit rng: Rng) -> Text {
   (a, b) = ("r{rng.below(4)}", "r{rng.below(4)}")
   x = pick(edit rng, "r0 r1 r2 r3 1 7 33 0xfffffffe")
   address = pick(edit rng, "0 1 2 3 8 9 17 70 65535 r5")
-  match rng.below(12) {
+  match rng.below(14) {
     0..=2 => "load {a}, [{address}]"
     3..=4 => "{pick(edit rng, "store store swap xadd")} {a}, [{address}]"
     5 => "cas {a}, {b}, [{address}]"
@@ -26,6 +26,7 @@ fn random_instruction(edit rng: Rng) -> Text {
     8 => "{pick(edit rng, "set param mix")} {a}, {x}"
     9 => "{pick(edit rng, "core cores")} {a}\nand r5, {b}, 15"
     10 => "{pick(edit rng, "work pause")} {pick(edit rng, "0 3 25 r5")}"
+    11..=12 => "peek {a}, [{address}]"
     else => "{pick(edit rng, "div rem")} {a}, {b}, {pick(edit rng, "3 1000")}"
   }
 }

@@ -255,7 +255,8 @@ pub fn Core.run_alone(edit self, code: [Instruction], horizon: Int) {
       :jne => if @registers[a] != x { next = instruction.target }
       :jlt => if @registers[a] < x { next = instruction.target }
       :jge => if @registers[a] >= x { next = instruction.target }
-      :halt | :load | :store | :swap | :xadd | :cas | :begin | :commit | :abort | :giveup => break
+      :load | :store | :swap | :xadd | :cas | :peek => break
+      :halt | :begin | :commit | :abort | :giveup => break
     }
 
     pc = next

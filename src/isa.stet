@@ -56,6 +56,7 @@ pub table Op | code: u8 | mnemonic: Str | shape: Shape | is_access: Bool = false
   swap       | 0x32     | "swap"        | :a_x         | true
   xadd       | 0x33     | "xadd"        | :a_x         | true
   cas        | 0x34     | "cas"         | :a_b_x       | true
+  peek       | 0x35     | "peek"        | :a_x         | true
   begin      | 0x40     | "begin"       | :a_target
   commit     | 0x41     | "commit"      | :bare
   abort      | 0x42     | "abort"       | :x

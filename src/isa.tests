@@ -12,7 +12,7 @@ test "the opcodes are those in README.md" {
     (0x00, "halt set param core cores mix work pause"),
     (0x10, "add sub mul div rem and or xor shl shr"),
     (0x20, "jump jeq jne jlt jge"),
-    (0x30, "load store swap xadd cas"),
+    (0x30, "load store swap xadd cas peek"),
     (0x40, "begin commit abort giveup"),
   ] {
     for at, mnemonic in mnemonics.words().list() { documented[first + at] = mnemonic }

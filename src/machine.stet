@@ -357,7 +357,7 @@ inline fn Machine.execute(edit self, id: CoreId, instruction: Instruction) {
 
   // An access that doesn't abort its own core does what README.md says.
   claim if succeeds
-      and instruction.op is :load | :store | :swap | :xadd | :cas
+      and instruction.op is :load | :store | :swap | :xadd | :cas | :peek
       and @cores[id].is_in_transaction() == (old @cores)[id].is_in_transaction() {
     Address.of((old @cores)[id].value_of(instruction.x)) is some(address)
       and @has_accessed(old self, id, instruction, address)
@@ -428,13 +428,15 @@ inline fn Machine.execute(edit self, id: CoreId, instruction: Instruction) {
   }
 
   // No other instruction touches memory or a table.
-  claim if instruction.op is not (:load | :store | :swap | :xadd | :cas | :commit | :abort) {
+  claim if instruction.op is not (:load | :store | :swap | :xadd | :cas | :peek | :commit
+      | :abort) {
     @memory == old @memory
   }
 
   // It fails for the faults that NOTES.md lists, and for nothing else.
   claim fails == match instruction.op {
-    :load | :store | :swap | :xadd | :cas => (old @cores)[id].value_of(instruction.x) > 65_535
+    :load | :store | :swap | :xadd | :cas | :peek =>
+      (old @cores)[id].value_of(instruction.x) > 65_535
     :div | :rem => (old @cores)[id].value_of(instruction.x) == 0
     :begin | :giveup | :halt => (old @cores)[id].is_in_transaction()
     :commit | :abort => not (old @cores)[id].is_in_transaction()
@@ -444,7 +446,7 @@ inline fn Machine.execute(edit self, id: CoreId, instruction: Instruction) {
   x = @cores[id].value_of(instruction.x)
   is_in_transaction = @cores[id].is_in_transaction()
   match instruction.op {
-    :load | :store | :swap | :xadd | :cas => {
+    :load | :store | :swap | :xadd | :cas | :peek => {
       @access(id, instruction, Address.of(x) else fail Mistake.bad_address)
     }
     :halt | :begin | :giveup if is_in_transaction => fail Mistake.in_transaction
@@ -463,7 +465,7 @@ inline fn Machine.execute(edit self, id: CoreId, instruction: Instruction) {
 
 inline fn Machine.access(edit self, id: CoreId, instruction: Instruction, address: Address) {
   proved require id < @cores.size and @is_at(@cores[id].clock, id)
-  proved require instruction.op is :load | :store | :swap | :xadd | :cas
+  proved require instruction.op is :load | :store | :swap | :xadd | :cas | :peek
   claim @is_at(old @cores[id].clock, id)
   claim if @cores[id].is_in_transaction() == (old @cores)[id].is_in_transaction() {
     @has_accessed(old self, id, instruction, address)
@@ -480,7 +482,7 @@ inline fn Machine.access(edit self, id: CoreId, instruction: Instruction, addres
   claim @has_occupied_lines(old self, old @cores[id].clock)
 
   access = access_of(instruction)
-  if not @contend(id, address, access) { return }
+  if not @contend(id, address, access, is_peek: instruction.op is :peek) { return }
 
   edit accessor = @cores[id]
   found = @memory.seen_by(id, address)
@@ -521,12 +523,19 @@ inline fn Machine.fetch(edit self, id: CoreId, line: u16, access: Access) -> Del
 }
 
 inline fn access_of(instruction: Instruction) -> Access {
-  if instruction.op is :load { :read } else { :write }
+  if instruction.op is :load | :peek { :read } else { :write }
 }
 
 // Settles an access's conflicts. Either every rival is aborted and it returns true, or else the
-// core's own transaction is, and no rival is disturbed.
-inline fn Machine.contend(edit self, id: CoreId, address: Address, access: Access) -> Bool {
+// core's own transaction is, and no rival is disturbed. A `peek` outside a transaction goes ahead
+// and leaves its rivals alone.
+inline fn Machine.contend(
+  edit self,
+  id: CoreId,
+  address: Address,
+  access: Access,
+  is_peek: Bool,
+) -> Bool {
   proved require id < @cores.size and @is_at(@cores[id].clock, id)
   claim @is_at(old @cores[id].clock, id)
   claim @memory.words == old @memory.words and @cores.size == old @cores.size
@@ -606,7 +615,7 @@ inline fn Machine.contend(edit self, id: CoreId, address: Address, access: Acces
   turn = Turn { cycle: now, core: id }
   rivals = @memory.rivals(id, address, access)
   if not @cores[id].is_in_transaction() {
-    if rivals != 0 { @abort_all(rivals, :plain_access, address, turn) }
+    if rivals != 0 and not is_peek { @abort_all(rivals, :plain_access, address, turn) }
     return true
   }
 

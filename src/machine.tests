@@ -78,6 +78,35 @@ test "a plain access aborts even the oldest, and sees none of its writes" {
   expect machine.by_address.get(0) == Blame { aborts: 1, wasted_cycles: 119 }
 }
 
+test "a plain peek aborts nobody, and sees a write only once it's committed" {
+  machine = run_with([
+    once("set r1, 7", "store r1, [0] | work 100"),
+    "work 50 | peek r1, [0] | work 100 | peek r2, [0] | halt",
+  ])
+  expect machine.causes() == [0, 0] and machine.cores[1].registers[1..3] == [0, 7]
+
+  // The second peek hits, since the commit left the caches alone.
+  expect machine.cores[1].clock == 181
+}
+
+test "after a peek, the writer's next write to the line misses" {
+  (peeked, cycles) = each((7, 168), (8, 139))
+  writer = once("", "store r1, [0] | work 100 | store r1, [0]")
+  expect run_with([writer, "work 50 | peek r1, [{peeked}] | halt"]).cores[0].clock == cycles
+}
+
+test "a transaction's peek is a read: it can overflow, lose, and be aborted by a write" {
+  config = Config { geometry: Geometry { read_entries: 1 } }
+  (other, causes) = each(
+    ("halt", [0, 3]),
+    (once("", "store r1, [0] | work 200"), [0, 1]),
+    (once("", "work 50 | store r1, [0]"), [0, 1]),
+    ("work 50 | store r1, [0] | halt", [0, 2]),
+  )
+  peeker = once("work 10", "peek r1, [0] | work 100 | peek r1, [8]")
+  expect run_with([other, peeker], config).causes() == causes.map(cause => u32(cause))
+}
+
 test "a full table still commits, and one more entry rolls everything back" {
   config = Config { geometry: Geometry { read_entries: 2, write_entries: 2 } }
   full = "load r2, [0] | load r2, [8] | store r1, [1] | store r1, [2]"
@@ -106,6 +135,7 @@ fn mistake_in(source: Str) -> Mistake? {
 test mistake_in {
   "set r1, 1 | div r1, r1, r2"    => :division_by_zero
   "set r1, 65536 | load r1, [r1]" => :bad_address
+  "set r1, 65536 | peek r1, [r1]" => :bad_address
   "begin r1, 0 | begin r1, 0"     => :in_transaction
   "begin r1, 0 | giveup"          => :in_transaction
   "begin r1, 0"                   => :in_transaction

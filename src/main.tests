@@ -586,6 +586,179 @@ test "--vary refuses any other name, or a bad value, before anything runs" with 
   })
 }
 
+// Core 0 writes word 64 in a transaction, and the others watch it.
+const shop = """
+  param r15, 64 ; the word to watch
+  core r0
+  jne r0, 0, watch
+  begin r5, done
+  set r1, 7
+  store r1, [64]
+  work 50
+  peek r2, [64]
+  commit
+  done: halt
+  watch: pause 10
+  peek r3, [r15]
+  pause 100
+  peek r4, [r15]
+  halt
+  """
+
+// The same, but the transaction aborts.
+const undo = """
+  core r0
+  jne r0, 0, watch
+  set r1, 3
+  store r1, [64]
+  begin r5, done
+  set r1, 7
+  store r1, [64]
+  work 30
+  store r1, [65]
+  abort 2
+  done: halt
+  watch: pause 50
+  peek r3, [64]
+  pause 100
+  peek r4, [64]
+  halt
+  """
+
+// Assembles the source, and returns what the command prints for it.
+fn output_for(source: Str, command: Str) -> Text {
+  write_file("p.s", source)
+  expect run_command("asm p.s -o p.bin") == CommandResult {}
+  result = run_command(command)
+  expect result.exit_code == 0 and result.stderr == ""
+  result.stdout
+}
+
+test "asm reads peek, and list prints it" with scenarios {
+  with_tool(() => {
+    expect output_for(shop, "list p.bin") == """
+      param r15, 64                ; 0
+      core r0                      ; 1
+      jne r0, 0, 10                ; 2
+      begin r5, 9                  ; 3
+      set r1, 7                    ; 4
+      store r1, [64]               ; 5
+      work 50                      ; 6
+      peek r2, [64]                ; 7
+      commit                       ; 8
+      halt                         ; 9
+      pause 10                     ; 10
+      peek r3, [r15]               ; 11
+      pause 100                    ; 12
+      peek r4, [r15]               ; 13
+      halt                         ; 14
+
+      """
+  })
+}
+
+test "a transaction that's watched commits, and peeks at its own write" with scenarios {
+  with_tool(() => {
+    expect output_for(shop, "run p.bin --cores 2 --dump") == """
+      2 cores halted after 144 cycles.
+
+      commits   1
+      aborts    0
+      give-ups  0
+
+      time on all cores  cycles  share
+      committed              90  38.0%
+      wasted                  0   0.0%
+      paused                110  46.4%
+      other                  37  15.6%
+
+      registers that aren't zero
+      core 0: r1=7 r2=7 r15=64
+      core 1: r0=1 r4=7 r15=64
+
+      words that aren't zero
+      [64] 7
+
+      """
+  })
+}
+
+test "a peek queues as a load does" with scenarios {
+  with_tool(() => {
+    expect output_for(shop, "run p.bin --cores 3 --transfer-cycles 45 --dump") == """
+      3 cores halted after 229 cycles.
+
+      commits   1
+      aborts    0
+      give-ups  0
+
+      time on all cores  cycles  share
+      committed              90  17.8%
+      wasted                  0   0.0%
+      paused                220  43.5%
+      queued                125  24.7%
+      other                  71  14.0%
+
+      line   waits  longest  cycles waited
+      64-71      2       85            125
+
+      registers that aren't zero
+      core 0: r1=7 r2=7 r15=64
+      core 1: r0=1 r4=7 r15=64
+      core 2: r0=2 r3=7 r4=7 r15=64
+
+      words that aren't zero
+      [64] 7
+
+      """
+  })
+}
+
+test "a peek never shows a write that's rolled back" with scenarios {
+  with_tool(() => {
+    expect output_for(undo, "run p.bin --cores 2 --dump") == """
+      2 cores halted after 212 cycles.
+
+      commits   0
+      aborts    1
+      give-ups  0
+
+      time on all cores  cycles  share
+      committed               0   0.0%
+      wasted                 86  26.0%
+      paused                150  45.3%
+      other                  95  28.7%
+
+      cause              aborts   share  wasted cycles
+      abort instruction       1  100.0%             86
+
+      registers that aren't zero
+      core 0: r1=3 r5=517
+      core 1: r0=1 r3=3 r4=3
+
+      words that aren't zero
+      [64] 3
+
+      """
+  })
+}
+
+test "a peek needs an address in brackets, and inside memory" with scenarios {
+  with_tool(() => {
+    write_file("bad.s", "peek r1, 64\nhalt\n")
+    expect run_command("asm bad.s -o bad.bin") == CommandResult {
+      exit_code: 1,
+      stderr: "htm: bad.s:1: expected an address in brackets, and not '64'\n",
+    }
+
+    write_program("shop.bin", shop)
+    expect run_command("run shop.bin --cores 2 --set r15=65536") == CommandResult {
+      exit_code: 1,
+      stderr: "htm: shop.bin: core 1, cycle 13, instruction 11 (peek r3, [r15]): the address is past the end of memory\n",
+    }
+  })
+}
+
 // `stet test --thorough` also damages these two files, and checks that nothing panics.
 test "a real source and a real byte program go through every command" with scenarios {
   with_tool(() => {

@@ -121,9 +121,9 @@ fn Model.step(edit self, id: Int) {
     :jne => jumps = a != x
     :jlt => jumps = a < x
     :jge => jumps = a >= x
-    :load | :store | :swap | :xadd | :cas => {
+    :load | :store | :swap | :xadd | :cas | :peek => {
       if x > 65_535 { fail Faulted {} }
-      (line, writes) = (@line(x), instruction.op is not :load)
+      (line, writes) = (@line(x), instruction.op is not (:load | :peek))
       if @has_to_wait(id, line, writes) {
         if not @waiting.any(waiter => waiter.core == id) {
           @waiting.push(Waiter { core: id, line })
@@ -133,7 +133,7 @@ fn Model.step(edit self, id: Int) {
       }
 
       @stop_waiting(id)
-      if not @survives(id, x, writes) { return }
+      if not @survives(id, x, writes, is_peek: instruction.op is :peek) { return }
       found = core.attempt?.writes.get(x) else @words.get(x) else 0
       if instruction.op is not :store {
         new_a = found
@@ -195,7 +195,7 @@ fn Model.stop_waiting(edit self, id: Int) {
 }
 
 // Aborts whoever loses by the access, and returns whether the core may go on with it.
-fn Model.survives(edit self, id: Int, address: Int, writes: Bool) -> Bool {
+fn Model.survives(edit self, id: Int, address: Int, writes: Bool, is_peek: Bool) -> Bool {
   line = @line(address)
   var rivals = List<Int>()
   for other, core in @cores {
@@ -226,6 +226,7 @@ fn Model.survives(edit self, id: Int, address: Int, writes: Bool) -> Bool {
     }
   }
 
+  if is_peek and own is none { return true }
   for rival in rivals {
     @abort(rival, if own is none { 2 } else { 1 }, address)
   }
