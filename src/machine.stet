@@ -453,14 +453,23 @@ inline fn Machine.execute(edit self, id: CoreId, instruction: Instruction) {
     :commit | :abort if not is_in_transaction => fail Mistake.no_transaction
     :div | :rem if x == 0 => fail Mistake.division_by_zero
     :begin => @cores[id].begin(instruction.a, instruction.target, begin_cycles)
-    :commit => {
-      @memory.commit(id)
-      @cores[id].commit(commit_cycles)
-    }
+    :commit => @commit(id)
     :abort => @roll_back(id, :explicit, none, x, @cores[id].clock)
     :giveup => @cores[id].give_up()
     else => {}
   }
+}
+
+// Commits, unless another transaction has peeked at a line that this one wrote, and is still open.
+// That one is the older, or it would have lost, so it has to survive and what it read has to stay.
+inline fn Machine.commit(edit self, id: CoreId) {
+  if @memory.peeked_write(id) is some(address) {
+    @roll_back(id, :conflict, address, 0, @cores[id].clock)
+    return
+  }
+
+  @memory.commit(id)
+  @cores[id].commit(commit_cycles)
 }
 
 inline fn Machine.access(edit self, id: CoreId, instruction: Instruction, address: Address) {
@@ -527,8 +536,8 @@ inline fn access_of(instruction: Instruction) -> Access {
 }
 
 // Settles an access's conflicts. Either every rival is aborted and it returns true, or else the
-// core's own transaction is, and no rival is disturbed. A `peek` outside a transaction goes ahead
-// and leaves its rivals alone.
+// core's own transaction is, and no rival is disturbed. A `peek` that wins leaves its rivals alone
+// too, and Machine.commit settles what's left of that conflict.
 inline fn Machine.contend(
   edit self,
   id: CoreId,
@@ -630,7 +639,7 @@ inline fn Machine.contend(
     return false
   }
 
-  @abort_all(rivals, :conflict, address, turn)
+  if not is_peek { @abort_all(rivals, :conflict, address, turn) }
   true
 }
 

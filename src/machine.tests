@@ -107,6 +107,36 @@ test "a transaction's peek is a read: it can overflow, lose, and be aborted by a
   expect run_with([other, peeker], config).causes() == causes.map(cause => u32(cause))
 }
 
+// It writes words 16, 9 and 8 by cycle 67, and commits in cycle 267.
+fn younger_writer() -> Text {
+  once("set r1, 7 | work 1", "store r1, [16] | store r1, [9] | store r1, [8] | work 200")
+}
+
+test "an older transaction's peek lets a younger writer go on, and both can commit" {
+  machine = run_with([once("set r1, 1", "work 100 | peek r1, [8]"), younger_writer()])
+  expect machine.causes() == [0, 0] and machine.cores[0].registers[1] == 0
+  expect machine.memory.words[8] == 7
+}
+
+test "but the writer can't commit while the older one relies on what it peeked at" {
+  machine = run_with([once("", "work 100 | peek r1, [8] | work 500"), younger_writer()])
+  expect machine.causes() == [0, 1] and machine.memory.words.all(word => word == 0)
+  expect machine.cores[1].clock == 287 and machine.cores[1].tally.commits == 0
+  expect machine.by_address.keys() == [9]
+  expect machine.by_address.get(9) == Blame { aborts: 1, wasted_cycles: 285 }
+}
+
+test "a peek that has been rolled back no longer holds up the writer" {
+  expect run_with([once("", "work 100 | peek r1, [8] | abort 0"), younger_writer()]).causes()
+    == [5, 0]
+}
+
+test "a load or a store after a peek still aborts the younger writer" {
+  peeker = once("", "work 100 | peek r1, [8] | {each("load", "store")} r1, [8]")
+  machine = run_with([peeker, younger_writer()])
+  expect machine.causes() == [0, 1] and machine.cores[1].clock == 154
+}
+
 test "a full table still commits, and one more entry rolls everything back" {
   config = Config { geometry: Geometry { read_entries: 2, write_entries: 2 } }
   full = "load r2, [0] | load r2, [8] | store r1, [1] | store r1, [2]"

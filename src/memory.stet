@@ -60,13 +60,11 @@ pub type Memory {
     }
   }
 
-  // A line that one core has written is in no other core's tables.
+  // A line that one core has written is in no other core's write table.
   claim every line in @lines {
     every writer in 0..@tables.size {
       every other in 0..@tables.size {
-        if has(line.writers, writer) and other != writer {
-          not has(line.writers, other) and not has(line.readers, other)
-        }
+        if has(line.writers, writer) and other != writer { not has(line.writers, other) }
       }
     }
   }
@@ -216,8 +214,7 @@ pub inline fn Memory.can_track(self, core: CoreId, address: Address, access: Acc
 }
 
 pub fn Memory.track_read(edit self, core: CoreId, address: Address) {
-  require @rivals(core, address, :read) == 0
-  proved require @is_clear_for(core, address, :read) and not @overflows(core, address, :read)
+  proved require not @overflows(core, address, :read)
   claim @words == old @words and @pending(core) == (old self).pending(core)
   claim every other in 0..@tables.size { other == core or @has_same_tables(old self, other) }
   claim every each: Address { @view(core, each) == (old self).view(core, each) }
@@ -273,6 +270,14 @@ pub fn Memory.write_through(edit self, core: CoreId, address: Address, value: u3
   }
 
   @words[address] = value
+}
+
+// Returns the first word that the core wrote in a line that another core's read table has. Only a
+// `peek` can bring that about.
+pub inline fn Memory.peeked_write(self, core: CoreId) -> Address? {
+  @tables[core].writes.first_where(
+    write => @lines[@line_of(write.address)].readers & ~only(core) != 0
+  )?.address
 }
 
 // Publishes all of the core's writes in one step, and empties its tables.

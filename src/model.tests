@@ -156,6 +156,12 @@ fn Model.step(edit self, id: Int) {
     }
     :commit => {
       attempt = core.attempt else fail Faulted {}
+      for address, _ in attempt.writes {
+        if @has_older_reader(id, @line(address)) {
+          @abort(id, 1, address)
+          return
+        }
+      }
 
       // This doesn't rely on the rules for conflicts, so it would show if they let an update be
       // lost.
@@ -226,12 +232,21 @@ fn Model.survives(edit self, id: Int, address: Int, writes: Bool, is_peek: Bool)
     }
   }
 
-  if is_peek and own is none { return true }
+  if is_peek { return true }
   for rival in rivals {
     @abort(rival, if own is none { 2 } else { 1 }, address)
   }
 
   true
+}
+
+fn Model.has_older_reader(self, id: Int, line: Int) -> Bool {
+  for other, core in @cores {
+    attempt = core.attempt else continue
+    if attempt.lines_read.has(line) and @seniority(other) < @seniority(id) { return true }
+  }
+
+  false
 }
 
 fn Model.seniority(self, id: Int) -> (Int, Int) {

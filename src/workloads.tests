@@ -118,28 +118,36 @@ const onlooker = """
 
 test "nobody sees half of a transaction" (
   updaters: FewCores,
+  peeks: Bool,
   miss_cycles: ShortDelay,
   abort_cycles: ShortDelay,
   transfer_cycles: ShortTransfer,
 ) {
-  sources = List<Str>.filled(updaters, updater) + [auditor, onlooker]
-  emulated = finished(sources, sources.size, Config { miss_cycles, abort_cycles, transfer_cycles })
+  sources = (List<Str>.filled(updaters, updater) + [auditor, onlooker]).map(source => if peeks {
+    source.replace("load", "peek")
+  } else {
+    Text(source)
+  })
+
+  config = Config { miss_cycles, abort_cycles, transfer_cycles }
+  emulated = finished(sources.map(source => source[..]), sources.size, config)
   expect emulated.memory.words[0] == 30 * updaters and emulated.memory.words[64] == 30 * updaters
 }
 
 test "a long transaction isn't starved by a stream of short ones" {
   short = "again: begin r1, again\nload r2, [0]\nstore r2, [0]\ncommit\njump again"
-  long = "work 100\nagain: begin r1, again\nload r2, [0]\nwork 1000\nstore r2, [0]\ncommit\nhalt"
+  read = each("load", "peek")
+  long = "work 100\nagain: begin r1, again\n{read} r2, [0]\nwork 1000\nstore r2, [0]\ncommit\nhalt"
   programs = [short, short, short, long].map(source => assembler.assemble(source))
   var emulated = Machine.new(programs, 4, Config { transfer_cycles: each(0, 30), max_cycles: 3000 })
   emulated.run()
   expect emulated.cores[3].tally.commits == 1
 }
 
-test "polling a word starves a transaction that writes the same line, and no other" {
-  (polled, commits) = each((1, 0), (8, 1))
+test "polling a word starves a transaction that writes the same line, unless it peeks" {
+  (read, polled, commits) = each(("load", 1, 0), ("load", 8, 1), ("peek", 0, 1), ("peek", 1, 1))
   writer = "again: begin r1, again\nstore r2, [0]\nwork 50\ncommit\nhalt"
-  poller = "poll: load r2, [{polled}]\njump poll"
+  poller = "poll: {read} r2, [{polled}]\njump poll"
   programs = [assembler.assemble(writer), assembler.assemble(poller)]
   var emulated = Machine.new(programs, 2, Config { max_cycles: 3000 })
   emulated.run()
