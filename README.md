@@ -69,6 +69,28 @@ Each takes `--help`. The exit code is 1 for a mistake in a program, 2 for a bad 
 `--max-cycles` is 1,000,000,000 by default, so a stuck program ends with a report, though on 64 cores
 that can take minutes. The option goes up to 10^15.
 
+### Watching a counter
+
+examples/display.s is a live display, which reads one item's counter with `peek` until the sales
+stop. Here it runs beside one core whose orders are all for that item:
+
+    $ tmp/main asm examples/display.s -o tmp/display.bin
+    $ tmp/main run tmp/tx.bin tmp/display.bin --set r14=100 --set r13=1
+    2 cores halted after 233,095 cycles.
+
+    commits   1,000
+    aborts        0
+    give-ups      0
+
+    time on all cores   cycles  share
+    committed           92,029  20.8%
+    wasted                   0   0.0%
+    paused             169,220  38.3%
+    other              180,912  40.9%
+
+With `load` in place of its `peek`, there are no commits, 8,000 aborts and 1,000 give-ups. Watching
+still isn't free, since each `peek` takes a copy of the line, and so the next write to it misses.
+
 ### Queuing for a line
 
 By default any number of cores can miss on one line at once, which flatters spinning on a lock. With
@@ -149,8 +171,13 @@ and within a cycle the lower core goes first.
   (`--write-entries`). A line is 8 words (`--line-words`). Writes wait in the table until `commit`.
 - **Conflicts.** Two accesses to one line conflict if either is a write, and that's settled at the
   second one. The older transaction survives. An access from outside a transaction always wins.
-  So beware of polling: a core that keeps reading one word can starve a transaction that writes any
-  word of the same line, even the oldest.
+  So beware of polling: a core that keeps loading one word can starve a transaction that writes any
+  word of the same line, even the oldest. Poll with `peek`, outside a transaction.
+- **`peek`** is `load`, but where `load` would abort another core's transaction, it gets the word in
+  shared memory and the other goes on. In a transaction it's still a read: it goes in the read table,
+  loses to an older writer, and conflicts with later writes. A younger transaction that had already
+  written the line goes on, but its `commit` aborts with cause 1 if the one that peeked is still open.
+  Otherwise an update could be lost.
 - **Age** is the cycle of the first `begin`. After an abort, each `begin` is a retry and keeps that
   age, until the core runs `commit` or `giveup`. In a tie, the lower core is the older.
 - **An abort** drops the writes, restores the registers, puts its cause in the one that `begin`
@@ -189,6 +216,7 @@ number. Assembly text also has `label:`, `name = number` and `; comments`.
 | 30, 31 | `load a, [x]`, `store a, [x]` | Reads or writes the word at x |
 | 32, 33 | `swap a, [x]`, `xadd a, [x]` | Atomically stores a or adds it. a = the old word |
 | 34 | `cas a, b, [x]` | Atomically stores b if the word equals a. a = the old word |
+| 35 | `peek a, [x]` | Reads the word at x as `load` does, but aborts no other core |
 | 40 | `begin a, t` | Starts a transaction, with cause register a and handler t |
 | 41, 42 | `commit`, `abort x` | Ends it |
 | 43 | `giveup` | Forgets the aborted transaction's age, as on the way to a fallback lock |

@@ -7,6 +7,7 @@ import ./memory { Geometry, LineWords }
 const one_lock: [u8] = embed "../examples/one_lock.s"
 const item_locks: [u8] = embed "../examples/item_locks.s"
 const transactions: [u8] = embed "../examples/transactions.s"
+const display: [u8] = embed "../examples/display.s"
 
 type FewCores = Int where 1 <= it <= 8
 type Percent = u32 where it <= 100
@@ -49,6 +50,14 @@ test "no sale is lost or counted twice, with locks or without" (
     expect finished([source.utf8_lossy()], core_count, config, params).memory.words
       == optimistic.memory.words
   }
+}
+
+test "the display follows the sales, and lets the orders commit as a load wouldn't" {
+  (read, commits, aborts) = each(("peek", 1000, 0), ("load", 0, 8000))
+  watcher = display.utf8_lossy().replace("peek", read)
+  emulated = finished([transactions.utf8_lossy(), watcher], 2, Config {}, [(14, 100), (13, 1)])
+  expect emulated.cores[0].tally.commits == commits and emulated.cores[0].tally.aborts == aborts
+  expect emulated.cores[1].registers[3] == 1000
 }
 
 fn against_one_lock(source: Str) -> comparison.Comparison {
