@@ -96,6 +96,19 @@ pub type Machine {
   // A transaction leaves nothing in its tables, however it ends.
   claim every id, each in @cores { each.is_in_transaction() or @memory.is_idle(id) }
 
+  // If one transaction has read a line that another has written, then the reader is the older.
+  claim every reader, first in @cores {
+    every writer, second in @cores {
+      every address: Address {
+        if reader != writer
+            and @memory.has_read(reader, address)
+            and @memory.has_written(writer, address) {
+          first.is_older_than(second)
+        }
+      }
+    }
+  }
+
   // The aborts and the wasted cycles come to the same totals by core, by cause and by address.
   // Only an `abort` instruction has no address.
   claim @by_cause.size == Cause.all.size
@@ -327,7 +340,7 @@ inline fn Machine.execute(edit self, id: CoreId, instruction: Instruction) {
 
   // A transaction changes shared memory only by committing, and then with all of its writes.
   claim if succeeds and (old @cores)[id].is_in_transaction() {
-    if instruction.op is :commit {
+    if instruction.op is :commit and not (old self).has_older_reader(id) {
       every address: Address { @memory.words[address] == (old @memory).seen_by(id, address) }
     } else {
       @memory.words == old @memory.words
@@ -349,7 +362,8 @@ inline fn Machine.execute(edit self, id: CoreId, instruction: Instruction) {
     every other, was in old @cores {
       @cores[other].birth == match instruction.op {
         :begin if other == id => some(was.birth else was.clock)
-        :commit | :giveup if other == id => none
+        :commit if other == id and not (old self).has_older_reader(id) => none
+        :giveup if other == id => none
         else => was.birth
       }
     }
@@ -361,6 +375,27 @@ inline fn Machine.execute(edit self, id: CoreId, instruction: Instruction) {
       and @cores[id].is_in_transaction() == (old @cores)[id].is_in_transaction() {
     Address.of((old @cores)[id].value_of(instruction.x)) is some(address)
       and @has_accessed(old self, id, instruction, address)
+  }
+
+  // A `peek` that's made shows a word of shared memory, or else its own core's write.
+  claim if succeeds
+      and instruction.op is :peek
+      and @cores[id].is_in_transaction() == (old @cores)[id].is_in_transaction() {
+    value = @cores[id].registers[instruction.a]
+    Address.of((old @cores)[id].value_of(instruction.x)) is some(address)
+      and (value == old @memory.words[address]
+        or (old @memory).pending(id).has(memory.Write { address, value }))
+  }
+
+  // It disturbs no other core, and outside a transaction it leaves no trace in any table.
+  claim if instruction.op is :peek {
+    every other, was in old @cores {
+      other == id or (@cores[other] == was and @memory.has_same_tables(old @memory, other))
+    }
+  }
+
+  claim if instruction.op is :peek and not (old @cores)[id].is_in_transaction() {
+    @memory == old @memory
   }
 
   // It aborts just the transactions that the rules say, and each gets its registers back.
@@ -395,9 +430,9 @@ inline fn Machine.execute(edit self, id: CoreId, instruction: Instruction) {
   claim if succeeds {
     every other, was in old @cores {
       tally = @cores[other].tally
-      commits = other == id and instruction.op is :commit
       gives_up = other == id and instruction.op is :giveup and was.birth is not none
       aborts = (old self).abort_code(id, instruction, other) is not none
+      commits = other == id and instruction.op is :commit and not aborts
       tally.commits == was.tally.commits + Int(commits)
         and tally.give_ups == was.tally.give_ups + Int(gives_up)
         and tally.aborts == was.tally.aborts + Int(aborts)
@@ -421,10 +456,17 @@ inline fn Machine.execute(edit self, id: CoreId, instruction: Instruction) {
     }
   }
 
-  // No abort is charged to any address but the instruction's own.
+  // No abort is charged to any address but the instruction's own. For a `commit`, that's a word
+  // that it wrote, in a line that another transaction has read.
   claim every each: Address {
-    each == (old @cores)[id].value_of(instruction.x)
-      or @by_address.get(each) == (old @by_address).get(each)
+    is_own = if instruction.op is :commit {
+      (old @memory).has_other_reader(id, each)
+        and any write in (old @memory).pending(id) { write.address == each }
+    } else {
+      each == (old @cores)[id].value_of(instruction.x)
+    }
+
+    is_own or @by_address.get(each) == (old @by_address).get(each)
   }
 
   // No other instruction touches memory or a table.
@@ -546,6 +588,7 @@ inline fn Machine.contend(
   is_peek: Bool,
 ) -> Bool {
   proved require id < @cores.size and @is_at(@cores[id].clock, id)
+  proved require not is_peek or access is :read
   claim @is_at(old @cores[id].clock, id)
   claim @memory.words == old @memory.words and @cores.size == old @cores.size
   claim if result {
@@ -554,9 +597,17 @@ inline fn Machine.contend(
       and every each: Address { @memory.view(id, each) == (old @memory).view(id, each) }
   }
 
-  // An access only goes ahead once nothing conflicts with it, and its table has room.
+  // A `peek` that wins changes nothing, and a transaction's is older than any writer of its line.
+  claim if result and is_peek { identical(self, old self) }
+  claim if result and @cores[id].is_in_transaction() {
+    every other, each in @cores {
+      if other != id and @memory.has_written(other, address) { @cores[id].is_older_than(each) }
+    }
+  }
+
+  // Any other access only goes ahead once nothing conflicts with it. Each has room in its table.
   claim if result {
-    @memory.is_clear_for(id, address, access)
+    (is_peek or @memory.is_clear_for(id, address, access))
       and not (@cores[id].is_in_transaction() and @memory.overflows(id, address, access))
   }
 
@@ -585,7 +636,7 @@ inline fn Machine.contend(
 
   // The loser is rolled back, and nobody else is.
   claim every other, was in old @cores {
-    is_rival = other != id and (old @memory).conflicts_with(other, address, access)
+    is_rival = other != id and not is_peek and (old @memory).conflicts_with(other, address, access)
     if (if result { is_rival } else { other == id }) {
       not @cores[other].is_in_transaction() and @cores[other].birth == was.birth
     } else {
@@ -596,13 +647,15 @@ inline fn Machine.contend(
   // Only the losers stop waiting, and no line is any busier.
   claim every line: u16 { @queues.busy_until(line) == (old @queues).busy_until(line) }
   claim every other in 0..@cores.size {
-    is_aborted = (old self).access_code(id, address, access, other) is not none
+    is_aborted = (other == id or not is_peek)
+      and (old self).access_code(id, address, access, other) is not none
     @queues.waits[other] == if is_aborted { none } else { old @queues.waits[other] }
   }
 
   // The loser's registers are restored, and it's told why.
   claim every other, was in old @cores {
-    if (old self).access_code(id, address, access, other) is some(code) {
+    if (other == id or not is_peek)
+        and (old self).access_code(id, address, access, other) is some(code) {
       @cores[other].is_rollback_of(was, code)
     }
   }

@@ -8,7 +8,9 @@ spec fn Machine.abort_code(self, id: CoreId, instruction: Instruction, other: Co
   x = @cores[id].value_of(instruction.x)
   match instruction.op {
     :abort if other == id => (5 + 256 * Int(x)) % (1 << 32)
+    :commit if other == id and @has_older_reader(id) => 1
     :load => @access_code(id, try Address.of(x), :read, other)
+    :peek if other == id => @access_code(id, try Address.of(x), :read, other)
     :store | :swap | :xadd | :cas => @access_code(id, try Address.of(x), :write, other)
     else => none
   }
@@ -34,6 +36,15 @@ spec fn Machine.access_code(
     if other == id { 1 } else { none }
   } else {
     if is_rival { 1 } else { none }
+  }
+}
+
+// Whether an older transaction's read table has a line that the core's transaction has written.
+spec fn Machine.has_older_reader(self, id: CoreId) -> Bool {
+  id < @cores.size and any write in @memory.pending(id) {
+    any elder, each in @cores {
+      @memory.has_read(elder, write.address) and each.is_older_than(@cores[id])
+    }
   }
 }
 
@@ -72,7 +83,7 @@ spec fn Machine.has_accessed(
   // A transaction never runs on untracked, and a plain access has no table to hide a write in.
   is_tracked = if not before.is_in_transaction() {
     @memory.is_idle(id)
-  } else if instruction.op is :load {
+  } else if instruction.op is :load | :peek {
     @memory.has_read(id, address)
   } else {
     @memory.has_written(id, address)
@@ -94,12 +105,12 @@ spec fn Machine.has_charged_only(self, was: Machine, cause: Cause, address: Addr
 
 // The line that the core's instruction would miss on, if it started now.
 spec fn Machine.missed_line(self, id: CoreId, instruction: Instruction) -> u16? {
-  if id >= @cores.size or instruction.op is not (:load | :store | :swap | :xadd | :cas) {
+  if id >= @cores.size or instruction.op is not (:load | :store | :swap | :xadd | :cas | :peek) {
     return none
   }
 
   line = @memory.line_of(try Address.of(@cores[id].value_of(instruction.x)))
-  if @caches.would_miss(id, line, instruction.op is not :load) { line } else { none }
+  if @caches.would_miss(id, line, instruction.op is not (:load | :peek)) { line } else { none }
 }
 
 // Whether a miss has been made on the line since `was`.

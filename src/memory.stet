@@ -272,9 +272,20 @@ pub fn Memory.write_through(edit self, core: CoreId, address: Address, value: u3
   @words[address] = value
 }
 
+// Whether any other core's read table has the address's line.
+pub spec fn Memory.has_other_reader(self, core: CoreId, address: Address) -> Bool {
+  any other in 0..@tables.size { other != core and @has_read(other, address) }
+}
+
 // Returns the first word that the core wrote in a line that another core's read table has. Only a
 // `peek` can bring that about.
 pub inline fn Memory.peeked_write(self, core: CoreId) -> Address? {
+  claim match result {
+    some(address) => @has_other_reader(core, address)
+      and any write in @pending(core) { write.address == address }
+    none => every write in @pending(core) { not @has_other_reader(core, write.address) }
+  }
+
   @tables[core].writes.first_where(
     write => @lines[@line_of(write.address)].readers & ~only(core) != 0
   )?.address
@@ -282,6 +293,9 @@ pub inline fn Memory.peeked_write(self, core: CoreId) -> Address? {
 
 // Publishes all of the core's writes in one step, and empties its tables.
 pub fn Memory.commit(edit self, core: CoreId) {
+  proved require core >= @tables.size
+    or every write in @pending(core) { not @has_other_reader(core, write.address) }
+
   // Afterward, every word is as the transaction saw it.
   claim every address: Address { @words[address] == (old self).seen_by(core, address) }
   claim @is_idle(core)
