@@ -98,3 +98,23 @@ code=0
 timeout 30 "$PROGRAM" run crowd.bin $slowest --transfer-cycles 4294967295 > out 2> err || code=$?
 [ "$code" = 3 ]
 expect_line 'queued +62,99[0-9](,[0-9]{3}){4} +98.4%'
+
+# The sweep again, with a peek for each load. It still ends, and loses no update.
+sed 's/load/peek/' sweep.s > peek.s
+"$PROGRAM" asm peek.s -o peek.bin
+"$PROGRAM" run peek.bin $options --dump > out
+expect_line 'commits +65,536'
+[ "$(grep -c '^\[[0-9]*\] 64$' out)" = 65536 ]
+
+# One core sweeps while 63 poll a word of each of its transactions, and none of them aborts it.
+cat > watch.s <<'END'
+next:   peek r2, [r1]
+        jeq r2, 0, next
+        add r1, r1, 64
+        jlt r1, 65536, next
+        halt
+END
+"$PROGRAM" asm watch.s -o watch.bin
+"$PROGRAM" run sweep.bin $(yes watch.bin | head -n 63) $options --miss-cycles 2 > out
+expect_line 'commits +1,024'
+expect_line 'aborts +0'
