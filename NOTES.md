@@ -29,7 +29,7 @@ outside a transaction, as in a display, never costs anyone a commit. If the owne
 14. A program without `peek` gives the same report as before there was one, and runs as fast.
 
 ## Other rules that a user would notice
-- A retry lasts until `commit` or `giveup`, since a core can't tell a retry from the next piece of
+- A retry lasts until a commit or `giveup`, since a core can't tell a retry from the next piece of
   work. A program runs `giveup` on its way to the fallback lock.
 - A plain access other than `peek` beats any transaction, even the oldest, since it can't be rolled
   back. That's what lets a fallback lock shut transactions out.

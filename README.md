@@ -179,7 +179,7 @@ and within a cycle the lower core goes first.
   written the line goes on, but its `commit` aborts with cause 1 if the one that peeked is still open.
   Otherwise an update could be lost.
 - **Age** is the cycle of the first `begin`. After an abort, each `begin` is a retry and keeps that
-  age, until the core runs `commit` or `giveup`. In a tie, the lower core is the older.
+  age, until the core commits or runs `giveup`. In a tie, the lower core is the older.
 - **An abort** drops the writes, restores the registers, puts its cause in the one that `begin`
   named, and jumps to the handler. The cause is 1 for a conflict with an older transaction, 2 for an
   access from outside one, 3 or 4 for a full read or write table, and 5 + 256x for `abort x`.
@@ -233,20 +233,24 @@ src/machine.stet, and src/machine_rules.stet has their terms. A conflict is judg
 tables.
 
 - **All or none.** A transaction's instructions leave shared memory alone, apart from `commit`,
-  which makes every word what the transaction saw. A core sees its own writes and never another's
-  pending ones, and an abort drops them all.
+  which, unless it aborts, makes every word what the transaction saw. A core sees its own writes and
+  never another's pending ones, and an abort drops them all.
 - **No update is lost.** Each access of a transaction puts its line in a table. Until the
   transaction ends, the line stays there, and none of its words changes in shared memory.
 - **The older survives.** A transaction's instruction never disturbs an older one. An access that
   fits in its table loses exactly when it conflicts with an older transaction. If it wins, it
-  aborts all that it conflicts with, as a plain access always does, and nobody else.
-- **Ages.** An age is the cycle of the first `begin`, and only that core's `commit` or `giveup` ends
-  it. The one that began earlier is the older, and of any two, exactly one is.
+  aborts all that it conflicts with, as a plain access always does, and nobody else. The exception is
+  `peek`. A `commit` loses exactly when an older transaction's read table has a line that it wrote.
+- **`peek`** shows a word of shared memory or its own core's write, and never another's pending one.
+  It changes no other core's registers or tables, and aborts none. Outside a transaction it changes no
+  word or table at all, so it can't make a later `commit` lose.
+- **Ages.** An age is the cycle of the first `begin`, and only that core's `giveup` or successful
+  `commit` ends it. The one that began earlier is the older, and of any two, exactly one is.
 - **Aborts.** An aborted core is at its handler, with the right cause in its cause register, and
   every other register as it was at `begin`.
 - **Overflow.** A transaction is rolled back for it exactly when it needs a new entry in a full
   table. No table outgrows its size, or has an entry twice.
-- **Accesses.** `load`, `store`, `swap`, `xadd` and `cas` put the values given above in their
+- **Accesses.** `load`, `peek`, `store`, `swap`, `xadd` and `cas` put the values given above in their
   register and their word, and change no other register or word for that core.
 - **Order.** Of the cores that aren't waiting for a line, the next to go is the one with the earliest
   clock, and the lowest in a tie. These instructions fault exactly as NOTES.md says.
@@ -261,7 +265,9 @@ tables.
   ends, all of its cycles become committed or wasted, and a wait outside one is queued. No cycle is
   counted twice, and no count of cycles is negative, even "other". Aborts and wasted cycles have the
   same totals by core, by cause and, apart from `abort` instructions, by address. An abort is
-  charged to its own cause, and to the address of the access behind it.
+  charged to its own cause, and to the address of the access behind it. For a `commit` that loses, it's
+  proved that the address is a word that it wrote in a line that another has read. That it's the first
+  such word, and the cause that it's charged to, are only tested.
 
 It's also proved that an instruction's bytes read back as that instruction.
 
@@ -279,8 +285,8 @@ and they stop short of these, which are only tested:
   as going cycle by cycle, are tested. Random programs are run both that way and on a plain model
   (src/model.tests), and have to end with the same registers, memory, counts and printed numbers.
 - **Fetching an instruction and its operand,** arithmetic, jumps and the state that a machine starts
-  in. Also that `begin`, `commit` and `giveup` keep the registers, and go on to the next
-  instruction.
+  in. Also that `begin`, `giveup` and a successful `commit` keep the registers, and go on to
+  the next instruction.
 - **Timing:** what each instruction costs, the caches, which cycles count as paused, and that a run
   goes no further than `--max-cycles`.
 - **When a waiter gets its turn:** that it starts as soon as it may, and that a long wait takes no
@@ -293,5 +299,5 @@ and they stop short of these, which are only tested:
 - **The rest of the command:** the options, the exit codes, the assembler and the opcodes' numbers.
 - **The examples,** including that their fallback lock loses no sale. That's the byte program's job.
 
-Every access also checks, as it runs, that its table has room, and that no write or transactional
-read goes ahead while a conflicting transaction is on record.
+Every access also checks, as it runs, that its table has room, and that no write goes ahead
+while a conflicting transaction is on record.
