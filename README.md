@@ -229,8 +229,7 @@ four of x. Numbers are little-endian, and unused fields are zero.
 
 These are proved of the accesses, `begin`, `commit`, `abort` and `giveup`, for any program, number
 of cores and options. The claims start at `Machine.take_turn` and `Machine.execute` in
-src/machine.stet, and src/machine_rules.stet has their terms. A conflict is judged by the cores' own
-tables.
+src/machine.stet, and src/machine_rules.stet has their terms. Below, N is `--transfer-cycles`.
 
 - **All or none.** A transaction's instructions leave shared memory alone, apart from `commit`,
   which, unless it aborts, makes every word what the transaction saw. A core sees its own writes and
@@ -238,22 +237,26 @@ tables.
 - **No update is lost.** Each access of a transaction puts its line in a table. Until the
   transaction ends, the line stays there, and none of its words changes in shared memory.
 - **The older survives.** A transaction's instruction never disturbs an older one. An access that
-  fits in its table loses exactly when it conflicts with an older transaction. If it wins, it
-  aborts all that it conflicts with, as a plain access always does, and nobody else. The exception is
-  `peek`. A `commit` loses exactly when an older transaction's read table has a line that it wrote.
+  fits in its table loses exactly when it conflicts with an older transaction, and one from outside a
+  transaction never loses. Apart from `peek`, an access that wins aborts the transactions that it
+  conflicts with, and no others. A `commit` loses exactly when an older transaction's read table has a
+  line that it wrote.
 - **`peek`** shows a word of shared memory or its own core's write, and never another's pending one.
-  It changes no other core's registers or tables, and aborts none. Outside a transaction it changes no
-  word or table at all, so it can't make a later `commit` lose.
+  It aborts no other core, and leaves their registers and tables alone. But in a transaction it's a
+  read, so a younger writer can lose to it later. Outside one it changes no word or table. It can still
+  slow other cores down, and that can change which transactions commit.
 - **Ages.** An age is the cycle of the first `begin`, and only that core's `giveup` or successful
-  `commit` ends it. The one that began earlier is the older, and of any two, exactly one is.
+  `commit` ends it. Of any two transactions, exactly one is the older: the one that first began
+  earlier, or the lower core in a tie.
 - **Aborts.** An aborted core is at its handler, with the right cause in its cause register, and
   every other register as it was at `begin`.
 - **Overflow.** A transaction is rolled back for it exactly when it needs a new entry in a full
   table. No table outgrows its size, or has an entry twice.
-- **Accesses.** `load`, `peek`, `store`, `swap`, `xadd` and `cas` put the values given above in their
-  register and their word, and change no other register or word for that core.
+- **Accesses.** `load`, `peek`, `store`, `swap`, `xadd` and `cas` do what the table of instructions
+  says. They change no other register of their core, and no other word that it sees.
 - **Order.** Of the cores that aren't waiting for a line, the next to go is the one with the earliest
-  clock, and the lowest in a tie. These instructions fault exactly as NOTES.md says.
+  clock, and the lowest in a tie.
+- **Faults.** These instructions fault exactly as NOTES.md says.
 - **Queues.** Two misses that are made on one line start at least N cycles apart, and a miss is never
   made ahead of a core that was waiting first. At its turn, an access waits exactly when it would miss
   on a line that's busy or has a waiter ahead of it. Only a miss that's made keeps a line busy, and at
@@ -264,10 +267,10 @@ tables.
 - **Counts.** Each commit, give-up and abort is counted once, on its own core. When a transaction
   ends, all of its cycles become committed or wasted, and a wait outside one is queued. No cycle is
   counted twice, and no count of cycles is negative, even "other". Aborts and wasted cycles have the
-  same totals by core, by cause and, apart from `abort` instructions, by address. An abort is
-  charged to its own cause, and to the address of the access behind it. For a `commit` that loses, it's
-  proved that the address is a word that it wrote in a line that another has read. That it's the first
-  such word, and the cause that it's charged to, are only tested.
+  same totals by core, by cause and, apart from `abort` instructions, by address.
+- **Blame.** An abort that an access causes is charged to its own cause, and to that access's address.
+  A `commit` that loses is charged to a word that it wrote, in a line that another transaction has read.
+  That it's the first such word, and the cause that it's charged to, are only tested.
 
 It's also proved that an instruction's bytes read back as that instruction.
 
@@ -280,6 +283,9 @@ list of cells that differs.
 The proofs are about calls that return. They don't rule out a panic, such as an index out of range,
 and they stop short of these, which are only tested:
 
+- **That the tables hold nothing extra.** The rules above judge conflicts and overflow by what's in the
+  tables. It's proved that each access is there, but only tested that nothing else is, as when a write
+  takes no entry in the read table. An extra entry would cause needless aborts.
 - **Running ahead.** For speed, a core runs ahead by itself through its other instructions. That it
   stops at each of the instructions above and at a division by zero, and that the result is the same
   as going cycle by cycle, are tested. Random programs are run both that way and on a plain model
@@ -287,10 +293,12 @@ and they stop short of these, which are only tested:
 - **Fetching an instruction and its operand,** arithmetic, jumps and the state that a machine starts
   in. Also that `begin`, `giveup` and a successful `commit` keep the registers, and go on to
   the next instruction.
-- **Timing:** what each instruction costs, the caches, which cycles count as paused, and that a run
-  goes no further than `--max-cycles`.
+- **Timing:** what each instruction costs, which cycles count as paused, and that nothing that takes
+  time starts from `--max-cycles` on.
+- **The caches.** The rule on queues relies on them to say which accesses miss.
 - **When a waiter gets its turn:** that it starts as soon as it may, and that a long wait takes no
-  longer to emulate. The plain model queues too, and tries each waiter in every cycle.
+  longer to emulate, unless other cores spin meanwhile. The plain model queues too, and tries each
+  waiter in every cycle.
 - **The report's text:** adding up the cores, the shares, counting each line's waits, and ranking the
   addresses and the lines.
 - **The rest of `compare`:** reading `--check` and `--vary`, giving each cell its runs, listing the
