@@ -57,3 +57,55 @@ corrected in the next commit. NOTES.md still needs the correction.
    `load r1, [64] / add r1, r1, 1 / store r1, [64] / halt` on 4 cores leaves 1 in place of 4. Against
    the same program with `work 50` first, it gets `*1.82x`. Against one that uses `xadd`, it rightly
    gets `differs`.
+
+## 2027-01-07, at d7a58d7
+
+**No bug was found in the program.** This review looked where the one above didn't, and has four more
+things for the owner to decide. It didn't check what README.md calls proved.
+
+### What was tried
+- Whether transactions behave as if they ran one at a time, judged with no model of the machine. In
+  6,000 random runs on 2 to 64 cores, each transaction wrote its own number and logged what it read, by
+  `load`, `peek` or `swap`. Every run halted, lost no update, and had a serial order that explained it.
+- 1,000 random `compare` tables against separate runs of `run --dump`, varying every hardware option and
+  three params, with `--check`, faults and limits. Every cell and exit code agreed, as did the message
+  for each fault or difference. A table of 6,464 cells took 2 s and 42 MB. Another was the same on 1
+  host processor as on 4.
+- 6,522 damaged sources, with control characters and Unicode spaces: no panic, and each that assembled
+  came back the same through `list`. 3,344 cases of arithmetic and jumps at the edges of 32 bits.
+- The command piped into itself, the source as its own output by a hard link or a redirection, odd file
+  names, and odd numbers in an option against the same in `--vary`.
+- Speed without `peek` against the build before it, on four workloads, two of them nearly all commits.
+  The reports were the same, and none was more than 2% slower.
+
+### NOTES.md
+The false sentence above ("never costs anyone a commit") is still there. It also says that an option
+that's given twice is refused, but `--dump --dump` is accepted, which does no harm.
+
+### For the owner to decide
+1. **README.md's main result depends on a retry limit that it never mentions.** Its first table has
+   transactions doing no better than one lock on 32 and 64 cores, and it warns only that the timings
+   decide the winner. The example falls back after 8 attempts, which is r11, and only its source says so.
+   The numbers are right, but a reader could take them for a limit of transactions themselves:
+
+       $ tmp/main compare tmp/lock.bin tmp/tx.bin --vary r11=8,32
+       cores       1       2       4       8      16      32      64
+       r11=8   0.95x  *1.46x  *2.47x  *3.39x  *3.44x   0.99x   0.99x
+       r11=32  0.95x  *1.46x  *2.47x  *3.37x  *3.72x  *3.85x  *3.89x
+
+   Against item_locks.s, the same change turns 0.25x on 64 cores into 0.97x.
+2. **A lone carriage return doesn't end a comment,** though some editors show it as a new line. With
+   `\r` and `\n` for those bytes, `set r1, 1 ; one\rstore r1, [0]\nhalt\n` assembles with exit code 0,
+   and the `store` is gone. A copy of one_lock.s with only carriage returns is refused.
+3. **Transactions that are often aborted are slow to emulate if they have a loop,** even one that they
+   don't get to before the abort. With `/` for a new line:
+
+       writer.s  l: store r1, [0] / add r1, r1, 1 / jlt r1, 1000000, l / halt
+       loop.s    next: begin r5, next / load r3, [0] / set r4, 0 / l: add r4, r4, 1 / jlt r4, 300, l / commit / halt
+
+   One writer and 63 of loop.s took 76 s. With `work 601` in place of the `set` and the loop, the very
+   same report took 7 s. That has 63 million aborts, so it's an extreme. The examples use `work`.
+4. **A correct program can also take minutes in silence,** and README.md warns only of a stuck one.
+   `compare tmp/lock.bin tmp/tx.bin --set r12=5000`, for orders that take 5,000 cycles to check, took
+   129 s on 4 host processors, and halted within the default limit. This is like item 3 of the review
+   above, with 63 cores spinning on a lock, but it needs no huge value.
