@@ -49,6 +49,57 @@ test "asm writes nothing after a mistake, and never over its source" with scenar
   })
 }
 
+test "asm ends a comment at a lone carriage return" with scenarios {
+  with_tool(() => {
+    expect output_for("set r1, 1 ; one\rstore r1, [0]\nhalt\n", "run p.bin --dump") == """
+      1 core halted after 31 cycles.
+
+      commits   0
+      aborts    0
+      give-ups  0
+
+      time on all cores  cycles   share
+      committed               0    0.0%
+      wasted                  0    0.0%
+      paused                  0    0.0%
+      other                  31  100.0%
+
+      registers that aren't zero
+      core 0: r1=1
+
+      words that aren't zero
+      [0] 1
+
+      """
+  })
+}
+
+test "asm ends a constant, a label and an instruction at a lone carriage return" with scenarios {
+  with_tool(() => {
+    source = "; Three sales.\rcounter = 64 ; its address\r\ragain: ; a label alone\r\nset r1, 1\r"
+      + "xadd r1, [counter] ; a sale\rjlt r1, 2, again\rhalt ; done\r"
+    expect output_for(source, "list p.bin") == """
+      set r1, 1                    ; 0
+      xadd r1, [64]                ; 1
+      jlt r1, 2, 0                 ; 2
+      halt                         ; 3
+
+      """
+  })
+}
+
+test "a message counts the lines that end in a lone carriage return" with scenarios {
+  with_tool(() => {
+    (source, message) = each(
+      ("; first\rset r1, 1\r\n\rbogus\nhalt\n", "4: 'bogus' isn't an instruction"),
+      ("work 5\nset r1,\r 1\nhalt\n", "2: expected a number from 0 to 4294967295, and not ''"),
+    )
+    write_file("bad.s", source)
+    expect run_command("asm bad.s -o bad.bin")
+      == CommandResult { exit_code: 1, stderr: "htm: bad.s:{message}\n" }
+  })
+}
+
 fn write_program(path: Str, source: Str) { write_file(path, assembler.assemble(source).encode()) }
 
 test "run deals the programs to the cores in turn" with scenarios {
