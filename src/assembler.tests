@@ -41,6 +41,57 @@ test complaint {
   "two words = 3"          => "1: 'two words' can't be used as a name"
 }
 
+table Ending | text: Str {
+  lf         | "\n"
+  cr_lf      | "\r\n"
+  cr         | "\r"
+}
+
+type Content = nothing | label | constant | instruction
+data Line { content: Content, comment: Text?, ending: Ending }
+
+// Its names and its operand come from its number, so no two lines are alike.
+fn Line.written(self, number: Int) -> Text {
+  content = match @content {
+    :nothing => ""
+    :label => "name{number}:"
+    :constant => "name{number} = 1"
+    :instruction => "work {number}"
+  }
+
+  comment = @comment.map(text => ";" + text.replace("\r", "").replace("\n", "")) else ""
+  content + comment + @ending.text
+}
+
+test "any mix of line endings gives every instruction, and each mistake's own line" (
+  lines: List<Line>,
+  last_ending: Ending?,
+  has_byte_order_mark: Bool,
+) {
+  var source = if has_byte_order_mark { "\u{feff}" } else { "" }, expected = List<Text>()
+  for index, line in lines {
+    written = line.written(index + 1)
+    if source.ends_with("\r") and written == "\n" { source.add(" ") }  // Or they'd be one CR LF.
+    source.add(written)
+    if line.content is :instruction { expected.push("work {index + 1}") }
+  }
+
+  ending = last_ending?.text else ""
+  expect assembly_of("{source}halt{ending}") == expected + ["halt"]
+
+  // These are found while defining names, while parsing, and in the whole program.
+  for mistake in ["r1: halt", "fly", "commit"] {
+    expect complaint("{source}{mistake}{ending}").starts_with("{lines.size + 1}: ")
+  }
+}
+
+test "no other character ends a line" {
+  for code in 0..=0x2029 {  // This is the last of Unicode's line breaks.
+    c = Char.of(u32(code)) else panic("it isn't a surrogate")
+    expect complaint("; a{c}halt\nfly").starts_with(if c is '\r' | '\n' { "3: " } else { "2: " })
+  }
+}
+
 // Clears the fields that the instruction doesn't use, and aims its target inside the program.
 fn tidied(instruction: Instruction, program_size: Int) -> Instruction {
   shape = instruction.op.shape
