@@ -27,6 +27,8 @@ outside a transaction, as in a display, never costs anyone a commit. If the owne
 12. A long wait takes no longer to emulate than a short one.
 13. `peek` never shows a write that another core hasn't committed.
 14. A program without `peek` gives the same report as before there was one, and runs as fast.
+15. A source gives the same byte program, or the same mistake on the same line, whichever line endings
+    it has.
 
 ## Other rules that a user would notice
 - A retry lasts until a commit or `giveup`, since a core can't tell a retry from the next piece of

@@ -200,7 +200,9 @@ and within a cycle the lower core goes first.
 ### Instructions
 
 Below, a and b are registers, x is a register or a number, and t is a label or an instruction's
-number. Assembly text also has `label:`, `name = number` and `; comments`.
+number. Assembly text also has `label:`, `name = number` and `; comments`. A line ends at `\r\n`, at
+`\n` or at a lone `\r`, in any mix, and at nothing else. That holds for comments, for instructions and
+for the line numbers in messages.
 
 | Opcode | Instruction | Effect |
 |-|-|-|
@@ -305,6 +307,7 @@ and they stop short of these, which are only tested:
   cells by rows, and printing the table and the message. Random pairs of programs are compared with
   and without checking, and only the cells that should differ may change.
 - **The rest of the command:** the options, the exit codes, the assembler and the opcodes' numbers.
+  Random sources with any mix of line endings have to give every instruction, and each mistake's line.
 - **The examples,** including that their fallback lock loses no sale. That's the byte program's job.
 
 Every access also checks, as it runs, that its table has room, and that no write goes ahead

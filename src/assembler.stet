@@ -14,9 +14,12 @@ type Statement { line_number: Int, text: Str }
 const name_bytes = ascii_set_where(c => c is 'a'..='z' | 'A'..='Z' | '0'..='9' | '_')
 
 pub fn assemble(source: Str) -> Program {
+  // A lone CR ends a line too, though `lines` only knows LF and CR LF.
+  lf_source = source.replace("\r\n", "\n").replace("\r", "\n")
+
   // The first pass defines the names, and sets the instructions aside.
   var names = Names(), statements = List<Statement>()
-  for index, line in source.lines() {
+  for index, line in lf_source.lines() {
     line_number = index + 1
     text = define_names(edit names, line.cut(';').0, statements.size) catch e {
       fail BadSource { line_number, message: e.message }

@@ -18,6 +18,11 @@ expect_line '64 cores halted after 65,535 cycles.'
 "$PROGRAM" asm labeled.s -o labeled.bin
 cmp long.bin labeled.bin
 
+# Lone carriage returns end its lines, and their comments, just as well.
+tr '\n' '\r' < listed.s > returns.s
+"$PROGRAM" asm returns.s -o returns.bin
+cmp long.bin returns.bin
+
 echo halt >> long.s
 if "$PROGRAM" asm long.s -o too-long.bin 2> out; then exit 1; fi
 expect_line 'htm: long.s:65537: a program can have at most 65536 instructions'
