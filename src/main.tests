@@ -319,6 +319,21 @@ test "compare prints a table, and checks its lists" with scenarios {
   })
 }
 
+test "compare's heading shows a name's control characters as hex" with scenarios {
+  with_tool(() => {
+    for name in ["café.bin", "a\nb\u{1b}[31m.bin"] { write_program(name, "work 5\nhalt") }
+    expect run_command("compare café.bin 'a\nb\u{1b}[31m.bin' --cores 1") == CommandResult {
+      stdout: """
+        Speedup of a\\x0ab\\x1b[31m.bin over café.bin. A * marks where it wins.
+
+        cores        1
+        speedup  1.00x
+
+        """,
+    }
+  })
+}
+
 // It counts the cores in word 64 too, but loses updates when there are several.
 const racy = "load r1, [64]\nwork 10\nadd r1, r1, 1\nstore r1, [64]\nhalt"
 
