@@ -202,9 +202,18 @@ pub fn Comparison.describe(self) -> Text {
     rows.push([label] + @outcomes[at * width..(at + 1) * width].map(each => each.label()))
   }
 
-  heading =
-    "Speedup of {@plan.challenger.name} over {@plan.baseline.name}. A * marks where it wins."
-  "{heading}\n\n{report.columns(rows)}"
+  "{@plan.heading()}\n\n{report.columns(rows)}"
+}
+
+// Unicode's control characters include the line feed, the carriage return and the escape.
+spec fn has_no_controls(text: [u8]) -> Bool {
+  every code in utf8_chars(text) { 0x20 <= code < 0x7f or code >= 0xa0 }
+}
+
+fn Plan.heading(self) -> Text {
+  claim has_no_controls(result)
+
+  "Speedup of {@challenger.name} over {@baseline.name}. A * marks where it wins."
 }
 
 fn Outcome.label(self) -> Text {

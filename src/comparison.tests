@@ -70,6 +70,28 @@ fn plan_for(baseline: Str, challenger: Str) -> Plan {
   }
 }
 
+test "the heading shows each control character of either name as its bytes, and no other" {
+  var compared = compare(plan_for("halt", "halt"))
+  table_lines = compared.describe().lines()[1..].join("\n")
+
+  // The second range has the line separator and the direction marks. In the last are the stand-ins
+  // for the bytes of a name that isn't UTF-8.
+  (first, last) = each((0, 0x1ff), (0x2000, 0x206f), (0x10_fe80, 0x10_feff))
+  for code in first..=last {
+    c = Char.of(u32(code)) else panic("it isn't a surrogate")
+    shown = match code {
+      0..=0x1f | 0x7f => "\\x{code.hex(2)}"
+      0x80..=0x9f => "\\xc2\\x{code.hex(2)}"
+      else => "{c}"
+    }
+
+    compared.plan.baseline.name = "{c}é{c}"
+    compared.plan.challenger.name = "a{c}{c}.bin"
+    heading = "Speedup of a{shown}{shown}.bin over {shown}é{shown}. A * marks where it wins."
+    expect compared.describe() == "{heading}\n{table_lines}\n"
+  }
+}
+
 test "every word is checked, and no register is" {
   address = each(0, 65_535)
   expect compare(plan_for("set r1, 9\nstore r1, [{address}]\nhalt", "halt")).describe_difference()
