@@ -1,6 +1,11 @@
 # Notes
 
 ## Open questions about the spec
+**Should `compare`'s heading also escape direction marks, and the separators U+2028 and U+2029?** The
+ticket escapes control characters, and leaves all others as they were. That's taken to mean Unicode's
+controls, U+0000 to U+001F and U+007F to U+009F. So a name with U+202E can still turn the heading's text
+around, in a terminal that obeys it. The message about a differing cell does escape these.
+
 **Should `peek` in a transaction be able to cost another core its commit?** The ticket says that `peek`
 never aborts another core's transaction, and that it can be used wherever `load` can. Say that an older
 transaction peeks at a line that a younger one has written. If the younger then commits first, the older
@@ -29,6 +34,7 @@ outside a transaction, as in a display, never costs anyone a commit. If the owne
 14. A program without `peek` gives the same report as before there was one, and runs as fast.
 15. A source gives the same byte program, or the same mistake on the same line, whichever line endings
     it has.
+16. `compare`'s heading is one line with no control characters, whatever the files are called.
 
 ## Other rules that a user would notice
 - A retry lasts until a commit or `giveup`, since a core can't tell a retry from the next piece of

@@ -69,6 +69,9 @@ Each takes `--help`. The exit code is 1 for a mistake in a program, 2 for a bad 
 `--max-cycles` is 1,000,000,000 by default, so a stuck program ends with a report, though on 64 cores
 that can take minutes. The option goes up to 10^15.
 
+`compare`'s heading shows each control character in a file's name as `\x` and two hex digits for each
+of its bytes, as in `a\x0ab.bin`. Other characters print as they are.
+
 ### Watching a counter
 
 examples/display.s is a live display, which reads one item's counter with `peek` until the sales
@@ -280,7 +283,8 @@ Of `compare`, it's proved how a cell is judged from its two runs (`judge` in src
 unfinished exactly when a run didn't halt. Otherwise it differs exactly when the runs left different
 values in a checked word, and then the lowest such word is found, with both values. If it doesn't
 differ, it's given the runs' own cycles. The cell that's picked for the message is the first in the
-list of cells that differs.
+list of cells that differs. The heading has no control characters, and so no line feed or carriage
+return, whatever the files are called. How it shows the names is only tested.
 
 The proofs are about calls that return. They don't rule out a panic, such as an index out of range,
 and they stop short of these, which are only tested:

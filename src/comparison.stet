@@ -213,7 +213,31 @@ spec fn has_no_controls(text: [u8]) -> Bool {
 fn Plan.heading(self) -> Text {
   claim has_no_controls(result)
 
-  "Speedup of {@challenger.name} over {@baseline.name}. A * marks where it wins."
+  (challenger, baseline) = (escape_controls(@challenger.name), escape_controls(@baseline.name))
+  "Speedup of {challenger} over {baseline}. A * marks where it wins."
+}
+
+// Writes each byte of a control character as \x and two hex digits. `system.unquoted_line` won't
+// do, since it keeps tabs, and escapes some characters that aren't controls.
+fn escape_controls(name: Str) -> Text {
+  claim has_no_controls(result)
+
+  var shown = ""
+  for c in name.chars {
+    invariant has_no_controls(shown)
+
+    if Int(c) is 0..=0x1f | 0x7f..=0x9f {
+      for byte in "{c}".bytes {
+        invariant has_no_controls(shown)
+
+        shown.add("\\x{byte.hex(2)}")
+      }
+    } else {
+      shown.push_char(c)
+    }
+  }
+
+  shown
 }
 
 fn Outcome.label(self) -> Text {
