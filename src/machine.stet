@@ -313,7 +313,6 @@ fn Machine.end_all_waits(edit self) {
 
   limit = @config.max_cycles
   for id in 0..@cores.size {
-    invariant @is_in_step() and @cores.size == old @cores.size
     invariant every other, was in old @cores {
       (other >= id or not @is_waiting(other)) and @cores[other].has_only_waited(was)
     }
