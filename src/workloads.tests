@@ -8,6 +8,7 @@ const one_lock: [u8] = embed "../examples/one_lock.s"
 const item_locks: [u8] = embed "../examples/item_locks.s"
 const transactions: [u8] = embed "../examples/transactions.s"
 const display: [u8] = embed "../examples/display.s"
+const readme: [u8] = embed "../README.md"
 
 type FewCores = Int where 1 <= it <= 8
 type Percent = u32 where it <= 100
@@ -50,6 +51,22 @@ test "no sale is lost or counted twice, with locks or without" (
     expect finished([source.utf8_lossy()], core_count, config, params).memory.words
       == optimistic.memory.words
   }
+}
+
+// What an example shows depends on its params, so a reader has to be told of them all.
+test "README.md has a row for each param of the examples, with its default" {
+  rows = readme.utf8_lossy().lines().map(line => line.replace(",", ""))
+  var missing = List<Text>()
+  for source in [one_lock, item_locks, transactions] {
+    for instruction in assembler.assemble(source.utf8_lossy()).code {
+      if instruction.op is :param and instruction.x is :number(value) {
+        start = "| r{instruction.a} | {value} |"
+        if not rows.any(row => row.starts_with(start)) { missing.push_unique(start) }
+      }
+    }
+  }
+
+  expect missing == []
 }
 
 test "the display follows the sales, and lets the orders commit as a load wouldn't" {
