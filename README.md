@@ -7,8 +7,18 @@ wasted cycles and the addresses behind the most aborts. The same input always gi
 ## Try it
 
 examples/ has one shopping festival written three ways: with one lock, with a lock for each item,
-and with transactions that fall back on a lock. In each, r14 is the percent of orders that go to
-four popular items.
+and with transactions that fall back on a lock. The results below depend on their params, which
+`--set` and `--vary` change:
+
+| Param | Default | What it is |
+|-|-|-|
+| r15 | 1,000 | Orders for each core to place |
+| r14 | 90 | The percent of them that go to the popular items |
+| r13 | 4 | How many items are popular |
+| r12 | 50 | Cycles to check an order, between reading and writing its counter |
+| r11 | 8 | In transactions.s, attempts before an order falls back on the lock |
+
+To compare the transactions with one lock:
 
     stet build
     tmp/main asm examples/one_lock.s -o tmp/lock.bin
@@ -23,9 +33,23 @@ four popular items.
     r14=90  0.95x  *1.46x  *2.47x  *3.39x   *3.44x    0.99x    0.99x
     r14=99  0.95x  *1.44x  *2.40x  *3.11x   *2.85x    0.98x    0.99x
 
-Transactions win by far while orders are spread out. With enough cores on the popular items, some
-orders fall back, each of those aborts everyone else, and soon nearly all are waiting for the lock.
-Against item_locks.s, their best cell in this table is 1.07x. `run` shows where the time went:
+Transactions win by far while orders are spread out. The cells near 1.00x on 32 and 64 cores come from
+the example's retry limit, r11: **it falls back on the lock after 8 attempts.** With enough cores on the
+popular items, some orders get that far, each of those aborts everyone else, and soon nearly all are
+waiting for the lock. Here is the `r14=90` row again, with 8 attempts and with 32:
+
+    $ tmp/main compare tmp/lock.bin tmp/tx.bin --vary r11=8,32
+    Speedup of tmp/tx.bin over tmp/lock.bin. A * marks where it wins.
+
+    cores       1       2       4       8      16      32      64
+    r11=8   0.95x  *1.46x  *2.47x  *3.39x  *3.44x   0.99x   0.99x
+    r11=32  0.95x  *1.46x  *2.47x  *3.37x  *3.72x  *3.85x  *3.89x
+
+With 32, no order in that row falls back, and transactions beat one lock from 2 cores on, in every row
+of the first table. A lock for each item is harder to beat. Against item_locks.s, their best cell in
+the first table is 1.07x, or 1.08x with 32 attempts. Their worst is 0.14x, or 0.96x with 32.
+
+`run` shows where the time went. This is with 8 attempts, so it has give-ups:
 
     $ tmp/main run tmp/tx.bin --cores 16 --set r14=90
     16 cores halted after 785,726 cycles.
@@ -91,8 +115,10 @@ stop. Here it runs beside one core whose orders are all for that item:
     paused             169,220  38.3%
     other              180,912  40.9%
 
-With `load` in place of its `peek`, there are no commits, 8,000 aborts and 1,000 give-ups. Watching
-still isn't free, since each `peek` takes a copy of the line, and so the next write to it misses.
+With `load` in place of its `peek`, there are no commits, 8,000 aborts and 1,000 give-ups, since each
+order uses up its 8 attempts. With 32, orders still don't commit until the display has switched off.
+Watching with `peek` isn't free either, since each one takes a copy of the line, and so the next write
+to it misses.
 
 ### Queuing for a line
 
@@ -142,7 +168,21 @@ Here are transactions against a lock for each item:
 
 On 16 cores or more, the winner changes twice. At 10 and 30, a lock's holder has to queue behind the
 cores that are spinning on it. At 100, its whole order fits in the time that it has the line to itself,
-so the locks win again.
+so the locks win again. But that's with the example's limit of 8 attempts. Here it is with 32:
+
+    $ tmp/main compare tmp/items.bin tmp/tx.bin --vary transfer-cycles=0,10,30,100 --set r11=32
+    Speedup of tmp/tx.bin over tmp/items.bin. A * marks where it wins.
+
+    cores                    1       2       4       8      16      32      64
+    transfer-cycles=0    0.96x   0.98x  *1.05x  *1.07x  *1.04x  *1.00x   0.97x
+    transfer-cycles=10   0.96x   0.98x  *1.06x  *1.15x  *2.50x  *5.38x  *8.41x
+    transfer-cycles=30   0.96x  *1.01x  *1.25x  *2.55x  *4.09x  *4.47x  *6.81x
+    transfer-cycles=100  0.96x  *1.04x   0.85x   0.40x   0.17x   0.09x   0.11x
+
+The `transfer-cycles=0` row now ends in 0.97x, not 0.25x, so the locks' wide lead there came from the
+limit. That row is close to a tie, and the winner changes twice only on 64 cores. In the other rows
+each cell keeps its winner. More attempts aren't always better: at 30 and 100, they make transactions
+slower on 16 cores or more.
 
 A message about a cell gives the option, as in `with --cores 2 --transfer-cycles 10`. Any other name,
 or a value that the option would refuse, exits with 2 before anything runs.
