@@ -29,7 +29,8 @@ outside a transaction, as in a display, never costs anyone a commit. If the owne
 10. Two misses that are made on one line never start fewer than `--transfer-cycles` apart, and a later
     miss never overtakes a waiter.
 11. Rules 1 to 7 hold for any `--transfer-cycles`. At 0 nothing waits, and no report mentions queues.
-12. A long wait takes no longer to emulate than a short one.
+12. A long wait takes no longer to emulate than a short one. That's for the wait itself: cores that spin
+    meanwhile still take their time.
 13. `peek` never shows a write that another core hasn't committed.
 14. A program without `peek` gives the same report as before there was one, and runs as fast.
 15. A source gives the same byte program, or the same mistake on the same line, whichever line endings

@@ -91,10 +91,34 @@ outside a transaction. An abort is charged to the address of the access that cau
 Each takes `--help`. The exit code is 1 for a mistake in a program, 2 for a bad option or file,
 3 if a run needed more than `--max-cycles`, and 4 if `compare` found that the results differ.
 `--max-cycles` is 1,000,000,000 by default, so a stuck program ends with a report, though on 64 cores
-that can take minutes. The option goes up to 10^15.
+that can take minutes. So can a correct program, as the next section says. The option goes up to 10^15.
 
 `compare`'s heading shows each control character in a file's name as `\x` and two hex digits for each
 of its bytes, as in `a\x0ab.bin`. Other characters print as they are.
+
+### When a run is slow
+
+`run` and `compare` print nothing until they're done, so a correct run can look hung. The time goes by
+how many instructions all the cores run, and not by cycles. A long `work`, `pause` or wait for a line
+takes no longer to emulate than a short one. But these are slow:
+
+- **Cores that spin.** While one core holds a lock, every try of every other core is emulated. So twice
+  the cores can take four times as long. The comparison of one lock with transactions takes a second or
+  two, but with `--set r12=5000`, which holds the lock far longer, it takes a minute or more. A large
+  `--transfer-cycles` does the same, if some cores spin while others wait.
+- **A loop in a transaction that's often aborted.** A core runs up to 512 cycles ahead of the others,
+  and an abort throws that work away, so a loop costs time even if the abort comes before it. That can
+  be 15 times slower than one `work` of the same length.
+
+To get a first answer sooner:
+
+- **Try fewer cores.** `compare` goes up to 64 by default. With `--cores 1,2,4,8`, the slow comparison
+  above takes about a second, and those cells are exact.
+- **Do less work.** In the examples, `--set r15=20` places 20 orders on each core in place of 1,000. That
+  also takes about a second, but it's only a rough guide: on 8 cores it gives 2.98x in place of 3.54x.
+- **Lower `--max-cycles`.** `run` then reports on the cycles so far, and `compare` shows `unfinished` in
+  the cells that needed more.
+- **Write `work`** in place of a loop that only passes time.
 
 ### Watching a counter
 
