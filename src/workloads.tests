@@ -57,7 +57,7 @@ test "no sale is lost or counted twice, with locks or without" (
 test "README.md has a row for each param of the examples, with its default" {
   rows = readme.utf8_lossy().lines().map(line => line.replace(",", ""))
   var missing = List<Text>()
-  for source in [one_lock, item_locks, transactions] {
+  for source in [one_lock, item_locks, transactions, display] {
     for instruction in assembler.assemble(source.utf8_lossy()).code {
       if instruction.op is :param and instruction.x is :number(value) {
         start = "| r{instruction.a} | {value} |"
@@ -75,6 +75,16 @@ test "the display follows the sales, and lets the orders commit as a load wouldn
   emulated = finished([transactions.utf8_lossy(), watcher], 2, Config {}, [(14, 100), (13, 1)])
   expect emulated.cores[0].tally.commits == commits and emulated.cores[0].tally.aborts == aborts
   expect emulated.cores[1].registers[3] == 1000
+}
+
+test "the display switches off after r9 looks in a row with no sale, even if sales go on" {
+  (seller, watcher) = (transactions.utf8_lossy(), display.utf8_lossy())
+  early = finished([seller, watcher], 2, Config {}, [(14, 5)])
+  expect early.cores[1].clock == 24_031 and early.cores[1].registers[3] == 0
+  expect early.cores[0].clock == 203_981 and early.memory.words[1024] == 5
+
+  patient = finished([seller, watcher], 2, Config {}, [(14, 5), (9, 10_000)])
+  expect patient.cores[1].clock > patient.cores[0].clock and patient.cores[1].registers[3] == 5
 }
 
 fn against_one_lock(source: Str) -> comparison.Comparison {
