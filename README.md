@@ -122,8 +122,20 @@ To get a first answer sooner:
 
 ### Watching a counter
 
-examples/display.s is a live display, which reads one item's counter with `peek` until the sales
-stop. Here it runs beside one core whose orders are all for that item:
+examples/display.s is a live display, which reads one item's counter with `peek`, and shows it in r3.
+It can't know when the sales have stopped, so it switches off after 1,000 looks in a row with no sale of
+that item. `--set r9` raises that limit.
+
+| Param | Default | What it is |
+|-|-|-|
+| r10 | 1024 | The address of the counter to watch |
+| r9 | 1,000 | Looks in a row without a sale, after which it switches off |
+
+So it can switch off while sales go on. Beside the transactions with `--set r14=5`, it halts in cycle
+24,031 showing 0, while the seller goes on to cycle 203,981 and sells 5 of that item. With
+`--set r9=10000` it shows all 5. A run lasts until the display halts too, so a higher limit lengthens it.
+
+Here it runs beside one core whose orders are all for that item:
 
     $ tmp/main asm examples/display.s -o tmp/display.bin
     $ tmp/main run tmp/tx.bin tmp/display.bin --set r14=100 --set r13=1
