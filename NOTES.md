@@ -6,14 +6,6 @@ ticket escapes control characters, and leaves all others as they were. That's ta
 controls, U+0000 to U+001F and U+007F to U+009F. So a name with U+202E can still turn the heading's text
 around, in a terminal that obeys it. The message about a differing cell does escape these.
 
-**Should `peek` in a transaction be able to cost another core its commit?** The ticket says that `peek`
-never aborts another core's transaction, and that it can be used wherever `load` can. Say that an older
-transaction peeks at a line that a younger one has written. If the younger then commits first, the older
-has to commit on a stale word, against rule 2, or be aborted, against rule 3. The rules win, in just that
-case: both go on after the `peek`, but the younger's `commit` loses if the older is still open. A `peek`
-outside a transaction, as in a display, never costs anyone a commit. If the owner would rather have a
-`peek` that isn't tracked, rule 2 has to make an exception for it.
-
 ## Rules that must always hold
 1. Other cores see all of a transaction's writes or none.
 2. No update is lost: a transaction only commits if nothing that it read has changed since.
@@ -44,6 +36,9 @@ outside a transaction, as in a display, never costs anyone a commit. If the owne
   back. That's what lets a fallback lock shut transactions out.
 - In a transaction, `peek` is a read for all of the rules above. It takes an entry in the read table,
   can overflow it, and loses to an older writer. Later writes to its line conflict with it.
+- If a transaction peeks at a line that a younger one has written, both go on. But the younger's `commit`
+  loses while the older is still open, which keeps rules 2 and 3.
+- A `peek` outside a transaction aborts nobody, but the miss that it causes can change who commits.
 - A `commit` that loses to an older transaction's `peek` has cause 1, and takes the time of a rollback
   in place of its own. It's charged to the first word that it wrote in a line that's still being read.
 - The fallback lock is the byte program's job. The machine has no retry limit and no lock of its own.
