@@ -61,7 +61,8 @@ around, in a terminal that obeys it. The message about a differing cell does esc
 - Addresses with equally many aborts are listed lowest first.
 - `--set` and `--vary` refuse a register that no program has a `param` for. `--vary` overrides `--set`.
 - `--vary` reads an option's values as the option does, so they can't be hex, though a register's can.
-- An option that's given twice is refused, apart from `--set`, where a register's last value wins.
+- An option with a value is refused if it's given twice, apart from `--set`, where a register's last value
+  wins. A flag such as `--dump` may be repeated.
 - A fault ends `compare` with no table. If several runs would fault, it names the first, by rows.
 - A table with both a `differs` and an `unfinished` cell exits with 4, and its one line on standard
   error is about the difference.
