@@ -389,7 +389,7 @@ and they stop short of these, which are only tested:
 - **The rest of the command:** the options, the exit codes, the assembler and the opcodes' numbers.
   Random sources with any mix of line endings have to give every instruction, and each mistake's line.
 - **The examples,** including that their fallback lock loses no sale. That's the byte program's job.
-  The reports and tables on this page are compared with what the built program prints.
+  The output that this page shows after each `$` is compared with what the built program prints.
 
 Every access also checks, as it runs, that its table has room, and that no write goes ahead
 while a conflicting transaction is on record.
