@@ -94,7 +94,8 @@ Each takes `--help`. The exit code is 1 for a mistake in a program, 2 for a bad 
 that can take minutes. So can a correct program, as the next section says. The option goes up to 10^15.
 
 `compare`'s heading shows each control character in a file's name as `\x` and two hex digits for each
-of its bytes, as in `a\x0ab.bin`. Other characters print as they are.
+of its bytes, as in `a\x0ab.bin`. The control characters are U+0000 to U+001F and U+007F to U+009F.
+Other characters print as they are.
 
 ### When a run is slow
 
@@ -257,6 +258,8 @@ and within a cycle the lower core goes first.
   loses to an older writer, and conflicts with later writes. A younger transaction that had already
   written the line goes on, but its `commit` aborts with cause 1 if the one that peeked is still open.
   Otherwise an update could be lost.
+- **Falling back** on a lock is the byte program's job. The machine has no retry limit and no lock of
+  its own.
 - **Age** is the cycle of the first `begin`. After an abort, each `begin` is a retry and keeps that
   age, until the core commits or runs `giveup`. In a tie, the lower core is the older.
 - **An abort** drops the writes, restores the registers, puts its cause in the one that `begin`
