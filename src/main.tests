@@ -839,3 +839,231 @@ test "a real source and a real byte program go through every command" with scena
     expect run_command("compare p.bin p.bin {options}").stdout.ends_with("speedup  1.00x\n")
   })
 }
+
+// Core 0 aborts and begins again, by when core 1 has begun. Both write one line.
+const second_attempt = """
+  param r9, 0 ; 1 gives up before the second attempt
+  core r0
+  jne r0, 0, rival
+  begin r5, again
+  abort 7
+  again: jeq r9, 0, retry
+  giveup
+  retry: begin r6, done
+  set r1, 1
+  work 50
+  store r1, [64]
+  commit
+  done: halt
+  rival: work 10
+  begin r6, done
+  set r1, 2
+  store r1, [65]
+  work 200
+  commit
+  halt
+  """
+
+test "a retry keeps its age, and beats a transaction that began meanwhile" with scenarios {
+  with_tool(() => {
+    expect output_for(second_attempt, "run p.bin --cores 2 --per-core --dump") == """
+      2 cores halted after 117 cycles.
+
+      commits   1
+      aborts    2
+      give-ups  0
+
+      time on all cores  cycles  share
+      committed              89  40.5%
+      wasted                114  51.8%
+      paused                  0   0.0%
+      other                  17   7.7%
+
+      cause                               aborts  share  wasted cycles
+      conflict with an older transaction       1  50.0%             90
+      abort instruction                        1  50.0%             24
+
+      address  aborts  share  wasted cycles
+      64            1  50.0%             90
+
+      core  cycles  commits  aborts  give-ups  wasted cycles
+      0        117        1       1         0             24
+      1        103        0       1         0             90
+
+      registers that aren't zero
+      core 0: r1=1 r5=1797
+      core 1: r0=1 r6=1
+
+      words that aren't zero
+      [64] 1
+
+      """
+  })
+}
+
+test "after giveup, the next attempt is the younger and loses" with scenarios {
+  with_tool(() => {
+    command = "run p.bin --cores 2 --set r9=0 --set r9=1 --dump --dump"
+    expect output_for(second_attempt, command) == """
+      2 cores halted after 252 cycles.
+
+      commits   1
+      aborts    2
+      give-ups  1
+
+      time on all cores  cycles  share
+      committed             239  67.1%
+      wasted                 99  27.8%
+      paused                  0   0.0%
+      other                  18   5.1%
+
+      cause                               aborts  share  wasted cycles
+      conflict with an older transaction       1  50.0%             75
+      abort instruction                        1  50.0%             24
+
+      address  aborts  share  wasted cycles
+      64            1  50.0%             75
+
+      registers that aren't zero
+      core 0: r5=1797 r6=1 r9=1
+      core 1: r0=1 r1=2 r9=1
+
+      words that aren't zero
+      [65] 2
+
+      """
+  })
+}
+
+// Core 0 peeks at a line that core 1's younger transaction has written, and stays open.
+const peeked_writer = """
+  core r0
+  jne r0, 0, writer
+  begin r5, done
+  work 100
+  peek r1, [8]
+  work 500
+  commit
+  done: halt
+  writer: set r1, 7
+  again: begin r5, again
+  store r1, [16]
+  store r1, [9]
+  store r1, [8]
+  work 200
+  commit
+  halt
+  """
+
+test "a commit loses while an older transaction has peeked at its line" with scenarios {
+  with_tool(() => {
+    expect output_for(peeked_writer, "run p.bin --cores 2 --per-core --dump") == """
+      2 cores halted after 878 cycles.
+
+      commits    2
+      aborts    15
+      give-ups   0
+
+      time on all cores  cycles  share
+      committed             878  57.8%
+      wasted                635  41.8%
+      paused                  0   0.0%
+      other                   5   0.3%
+
+      cause                               aborts   share  wasted cycles
+      conflict with an older transaction      15  100.0%            635
+
+      address  aborts   share  wasted cycles
+      9            15  100.0%            635
+
+      core  cycles  commits  aborts  give-ups  wasted cycles
+      0        640        1       0         0              0
+      1        878        1      15         0            635
+
+      registers that aren't zero
+      core 0:
+      core 1: r0=1 r1=7 r5=1
+
+      words that aren't zero
+      [8] 7
+      [9] 7
+      [16] 7
+
+      """
+  })
+}
+
+// Cores 0 and 1 overflow tables of one entry, and core 3's plain access aborts core 2.
+const three_causes = """
+  param r8, 1 ; 0 makes it fault
+  core r0
+  div r0, r0, r8
+  set r1, 5
+  jeq r0, 3, plain
+  begin r5, done
+  set r1, 9 ; Each abort undoes this.
+  jeq r0, 1, writes
+  jeq r0, 2, victim
+  load r2, [0]
+  load r2, [300]
+  writes: store r1, [16]
+  store r1, [17]
+  victim: store r1, [40]
+  work 500
+  commit
+  done: halt
+  plain: work 100
+  set r2, 6
+  cas r3, r2, [41]
+  swap r1, [41]
+  halt
+  """
+
+test "both overflows and a plain access each abort with their own cause" with scenarios {
+  with_tool(() => {
+    command = "run p.bin --cores 4 --read-entries 1 --write-entries 1 --top 2 --dump"
+    expect output_for(three_causes, command) == """
+      4 cores halted after 137 cycles.
+
+      commits   0
+      aborts    3
+      give-ups  0
+
+      time on all cores  cycles  share
+      committed               0   0.0%
+      wasted                234  60.6%
+      paused                  0   0.0%
+      other                 152  39.4%
+
+      cause                              aborts  share  wasted cycles
+      access from outside a transaction       1  33.3%            121
+      read table overflow                     1  33.3%             57
+      write table overflow                    1  33.3%             56
+
+      address  aborts  share  wasted cycles
+      17            1  33.3%             56
+      41            1  33.3%            121
+
+      registers that aren't zero
+      core 0: r1=5 r5=3 r8=1
+      core 1: r0=1 r1=5 r5=4 r8=1
+      core 2: r0=2 r1=5 r5=2 r8=1
+      core 3: r0=3 r1=6 r2=6 r8=1
+
+      words that aren't zero
+      [41] 5
+
+      """
+  })
+}
+
+test "a fault ends compare with no table, and names the first run that had one" with scenarios {
+  with_tool(() => {
+    write_program("age.bin", second_attempt)
+    write_program("causes.bin", three_causes)
+    expect run_command("compare age.bin causes.bin --cores 2,1 --vary r8=1,0") == CommandResult {
+      exit_code: 1,
+      stderr: "htm: causes.bin with --cores 2 --set r8=0: core 0, cycle 2, instruction 2 (div r0, r0, r8): division by zero\n",
+    }
+  })
+}
