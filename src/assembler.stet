@@ -95,7 +95,7 @@ fn parse_instruction(text: Str, names: Names) -> Instruction {
   if shape.has_b { instruction.b = parse_register(operands.remove(0)) }
   if shape.has_x {
     x = operands.remove(0)
-    instruction.x = parse_operand(if op.is_access { inside_brackets(x) } else { x }, names)
+    instruction.x = parse_operand(if op.access is not none { inside_brackets(x) } else { x }, names)
   }
 
   if shape.has_target { instruction.target = parse_target(operands.remove(0), names) }

@@ -1,7 +1,7 @@
 // Which cores have a copy of each line. This only decides how long an access takes, since the data
 // is always in memory.stet. A cache never runs out of room.
 import ./core_set { CoreId, CoreSet, has, only }
-import ./memory { Access }
+import ./isa { Access }
 
 pub type Caches { holders: List<CoreSet> }
 
@@ -39,7 +39,7 @@ pub inline fn Caches.fetch(edit self, core: CoreId, line: u16, access: Access) -
 
 inline fn Caches.holders_after(self, core: CoreId, line: u16, access: Access) -> CoreSet {
   match access {
-    :read => @holders[line] | only(core)
+    :read | :peek => @holders[line] | only(core)
     :write => only(core)
   }
 }

@@ -255,6 +255,7 @@ pub fn Core.run_alone(edit self, code: [Instruction], horizon: Int) {
       :jne => if @registers[a] != x { next = instruction.target }
       :jlt => if @registers[a] < x { next = instruction.target }
       :jge => if @registers[a] >= x { next = instruction.target }
+      // These are named, since an `else` adds a range check that slows this loop by a twentieth.
       :load | :store | :swap | :xadd | :cas | :peek => break
       :halt | :begin | :commit | :abort | :giveup => break
     }

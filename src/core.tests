@@ -53,6 +53,14 @@ test "it stops at the horizon, at shared memory and at a division by zero" {
   expect after("set r1, 1\n{each("load r1, [0]", "div r1, r1, 0", "rem r1, r1, r0")}").pc == 1
 }
 
+test "it leaves the accesses, halt and the steps of a transaction to the machine, and no others" {
+  op = each(isa.Op.all)
+  var core = Core.new(0, 1)
+  core.run_alone([Instruction { op, x: :number(1) }], 1)
+  expect (core.clock == 0)
+    == (op.access is not none or op is :halt | :begin | :commit | :abort | :giveup)
+}
+
 test "an abort restores every register except its cause's" (
   before: Registers,
   during: Registers,

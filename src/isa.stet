@@ -26,8 +26,16 @@ pub table Shape | has_a: Bool | has_b: Bool | has_x: Bool | has_target: Bool {
   a_x_target    | true        | false       | true        | true
 }
 
-// README.md says what each one does. If `is_access` is true, x is an address in memory.
-pub table Op | code: u8 | mnemonic: Str | shape: Shape | is_access: Bool = false {
+// The kinds of access to memory. A peek is a read in every way but one: when it wins a conflict,
+// the transactions that it met go on. What's left of that conflict is settled when they commit.
+pub table Access | aborts_rivals: Bool {
+  read           | true
+  write          | true
+  peek           | false
+}
+
+// README.md says what each one does. If it makes an access, x is an address in memory.
+pub table Op | code: u8 | mnemonic: Str | shape: Shape | access: Access? = none {
   halt       | 0x00     | "halt"        | :bare
   set        | 0x01     | "set"         | :a_x
   param      | 0x02     | "param"       | :a_x
@@ -51,12 +59,12 @@ pub table Op | code: u8 | mnemonic: Str | shape: Shape | is_access: Bool = false
   jne        | 0x22     | "jne"         | :a_x_target
   jlt        | 0x23     | "jlt"         | :a_x_target
   jge        | 0x24     | "jge"         | :a_x_target
-  load       | 0x30     | "load"        | :a_x         | true
-  store      | 0x31     | "store"       | :a_x         | true
-  swap       | 0x32     | "swap"        | :a_x         | true
-  xadd       | 0x33     | "xadd"        | :a_x         | true
-  cas        | 0x34     | "cas"         | :a_b_x       | true
-  peek       | 0x35     | "peek"        | :a_x         | true
+  load       | 0x30     | "load"        | :a_x         | :read
+  store      | 0x31     | "store"       | :a_x         | :write
+  swap       | 0x32     | "swap"        | :a_x         | :write
+  xadd       | 0x33     | "xadd"        | :a_x         | :write
+  cas        | 0x34     | "cas"         | :a_b_x       | :write
+  peek       | 0x35     | "peek"        | :a_x         | :peek
   begin      | 0x40     | "begin"       | :a_target
   commit     | 0x41     | "commit"      | :bare
   abort      | 0x42     | "abort"       | :x
@@ -132,7 +140,7 @@ pub fn Instruction.assembly(self) -> Text {
   if shape.has_a { operands.push("r{@a}") }
   if shape.has_b { operands.push("r{@b}") }
   if shape.has_x {
-    operands.push(if @op.is_access { "[{x}]" } else { x })
+    operands.push(if @op.access is not none { "[{x}]" } else { x })
   }
 
   if shape.has_target { operands.push("{@target}") }

@@ -13,8 +13,8 @@ part machine_rules
 import ./caches { Caches }
 import ./core { Cause, Core }
 import ./core_set { CoreCount, CoreId, CoreSet, has }
-import ./isa { Instruction }
-import ./memory { Access, Address, Geometry, Memory }
+import ./isa { Access, Instruction }
+import ./memory { Address, Geometry, Memory }
 import ./program { Program }
 import ./queues { Queues, Wait }
 import ./schedule { Schedule, Turn }
@@ -273,9 +273,9 @@ inline fn Machine.may_start(edit self, turn: Turn, instruction: Instruction) -> 
 
 // Returns the instruction's line, if it would miss on it and can't start yet.
 inline fn Machine.line_to_wait_for(self, turn: Turn, instruction: Instruction) -> u16? {
-  if not instruction.op.is_access { return none }
+  access = try instruction.op.access
   line = @memory.line_of(try Address.of(@cores[turn.core].value_of(instruction.x)))
-  is_hit = @caches.hits(turn.core, line, access_of(instruction))
+  is_hit = @caches.hits(turn.core, line, access)
   if is_hit or @queues.admits(turn.core, line, turn.cycle) { none } else { line }
 }
 
@@ -370,7 +370,7 @@ inline fn Machine.execute(edit self, id: CoreId, instruction: Instruction) {
 
   // An access that doesn't abort its own core does what README.md says.
   claim if succeeds
-      and instruction.op is :load | :store | :swap | :xadd | :cas | :peek
+      and access_made_by(instruction) is not none
       and @cores[id].is_in_transaction() == (old @cores)[id].is_in_transaction() {
     Address.of((old @cores)[id].value_of(instruction.x)) is some(address)
       and @has_accessed(old self, id, instruction, address)
@@ -469,27 +469,27 @@ inline fn Machine.execute(edit self, id: CoreId, instruction: Instruction) {
   }
 
   // No other instruction touches memory or a table.
-  claim if instruction.op is not (:load | :store | :swap | :xadd | :cas | :peek | :commit
-      | :abort) {
+  claim if access_made_by(instruction) is none and instruction.op is not (:commit | :abort) {
     @memory == old @memory
   }
 
   // It fails for the faults that NOTES.md lists, and for nothing else.
   claim fails == match instruction.op {
-    :load | :store | :swap | :xadd | :cas | :peek =>
-      (old @cores)[id].value_of(instruction.x) > 65_535
     :div | :rem => (old @cores)[id].value_of(instruction.x) == 0
     :begin | :giveup | :halt => (old @cores)[id].is_in_transaction()
     :commit | :abort => not (old @cores)[id].is_in_transaction()
-    else => false
+    else =>
+      access_made_by(instruction) is not none and (old @cores)[id].value_of(instruction.x) > 65_535
   }
 
   x = @cores[id].value_of(instruction.x)
+  if instruction.op.access is some(access) {
+    @make_access(id, instruction, access, Address.of(x) else fail Mistake.bad_address)
+    return
+  }
+
   is_in_transaction = @cores[id].is_in_transaction()
   match instruction.op {
-    :load | :store | :swap | :xadd | :cas | :peek => {
-      @access(id, instruction, Address.of(x) else fail Mistake.bad_address)
-    }
     :halt | :begin | :giveup if is_in_transaction => fail Mistake.in_transaction
     :commit | :abort if not is_in_transaction => fail Mistake.no_transaction
     :div | :rem if x == 0 => fail Mistake.division_by_zero
@@ -513,9 +513,15 @@ inline fn Machine.commit(edit self, id: CoreId) {
   @cores[id].commit(commit_cycles)
 }
 
-inline fn Machine.access(edit self, id: CoreId, instruction: Instruction, address: Address) {
+inline fn Machine.make_access(
+  edit self,
+  id: CoreId,
+  instruction: Instruction,
+  access: Access,
+  address: Address,
+) {
   proved require id < @cores.size and @is_at(@cores[id].clock, id)
-  proved require instruction.op is :load | :store | :swap | :xadd | :cas | :peek
+  proved require access_made_by(instruction) == access
   claim @is_at(old @cores[id].clock, id)
   claim if @cores[id].is_in_transaction() == (old @cores)[id].is_in_transaction() {
     @has_accessed(old self, id, instruction, address)
@@ -531,8 +537,28 @@ inline fn Machine.access(edit self, id: CoreId, instruction: Instruction, addres
 
   claim @has_occupied_lines(old self, old @cores[id].clock)
 
-  access = access_of(instruction)
-  if not @contend(id, address, access, is_peek: instruction.op is :peek) { return }
+  if not @contend(id, address, access) { return }
+  @read_or_write(id, instruction, access, address)
+  cycles = @fetch(id, @memory.line_of(address), access)
+  @cores[id].advance(cycles)
+}
+
+inline fn Machine.read_or_write(
+  edit self,
+  id: CoreId,
+  instruction: Instruction,
+  access: Access,
+  address: Address,
+) {
+  proved require access_made_by(instruction) == access and @may_go_ahead(id, address, access)
+  claim @has_read_or_written(old self, id, instruction, address)
+  claim every other, each in @cores {
+    every held: Address {
+      if each.is_in_transaction() and (old @memory).holds(other, held) {
+        @memory.holds(other, held) and @memory.words[held] == old @memory.words[held]
+      }
+    }
+  }
 
   edit accessor = @cores[id]
   found = @memory.seen_by(id, address)
@@ -544,15 +570,13 @@ inline fn Machine.access(edit self, id: CoreId, instruction: Instruction, addres
   }
 
   match (access, accessor.is_in_transaction()) {
-    (:read, false) => {}
-    (:read, true) => @memory.track_read(id, address)
+    (:read | :peek, false) => {}
+    (:read | :peek, true) => @memory.track_read(id, address)
     (:write, false) => @memory.write_through(id, address, stored)
     (:write, true) => @memory.track_write(id, address, stored)
   }
 
   if instruction.op is not :store { accessor.set(instruction.a, found) }
-  cycles = @fetch(id, @memory.line_of(address), access)
-  @cores[id].advance(cycles)
 }
 
 // Brings the line to the core's cache, and returns the cycles that the access takes.
@@ -572,90 +596,24 @@ inline fn Machine.fetch(edit self, id: CoreId, line: u16, access: Access) -> Del
   if is_hit { 1 } else { @config.miss_cycles }
 }
 
-inline fn access_of(instruction: Instruction) -> Access {
-  if instruction.op is :load | :peek { :read } else { :write }
-}
-
-// Settles an access's conflicts. Either every rival is aborted and it returns true, or else the
-// core's own transaction is, and no rival is disturbed. A `peek` that wins leaves its rivals alone
-// too, and Machine.commit settles what's left of that conflict.
-inline fn Machine.contend(
-  edit self,
-  id: CoreId,
-  address: Address,
-  access: Access,
-  is_peek: Bool,
-) -> Bool {
+// Settles an access's conflicts. Returns true if it may go ahead, or else rolls back its own
+// transaction.
+inline fn Machine.contend(edit self, id: CoreId, address: Address, access: Access) -> Bool {
   proved require id < @cores.size and @is_at(@cores[id].clock, id)
-  proved require not is_peek or access is :read
   claim @is_at(old @cores[id].clock, id)
   claim @memory.words == old @memory.words and @cores.size == old @cores.size
-  claim if result {
-    @cores[id] == old @cores[id]
-      and @memory.has_same_tables(old @memory, id)
-      and every each: Address { @memory.view(id, each) == (old @memory).view(id, each) }
-  }
-
-  // A `peek` that wins changes nothing, and a transaction's is older than any writer of its line.
-  claim if result and is_peek { identical(self, old self) }
-  claim if result and @cores[id].is_in_transaction() {
-    every other, each in @cores {
-      if other != id and @memory.has_written(other, address) { @cores[id].is_older_than(each) }
-    }
-  }
-
-  // Any other access only goes ahead once nothing conflicts with it. Each has room in its table.
-  claim if result {
-    (is_peek or @memory.is_clear_for(id, address, access))
-      and not (@cores[id].is_in_transaction() and @memory.overflows(id, address, access))
-  }
-
-  // A transaction's access never disturbs an older transaction.
-  claim if (old @cores)[id].is_in_transaction() {
-    every other, was in old @cores {
-      if was.is_older_than((old @cores)[id]) { @cores[other] == was }
-    }
-  }
-
-  // If the access fits in its table, it loses exactly when it conflicts with an older transaction.
-  claim if (old @cores)[id].is_in_transaction()
-      and not (old @memory).overflows(id, address, access) {
-    result == not any other, was in old @cores {
-      (old @memory).conflicts_with(other, address, access) and was.is_older_than((old @cores)[id])
-    }
-  }
-
-  // A transaction that outgrows a table is rolled back.
-  claim if (old @cores)[id].is_in_transaction() and (old @memory).overflows(id, address, access) {
-    not result
-  }
-
-  // An access from outside a transaction always wins.
-  claim if not (old @cores)[id].is_in_transaction() { result }
-
-  // The loser is rolled back, and nobody else is.
-  claim every other, was in old @cores {
-    is_rival = other != id and not is_peek and (old @memory).conflicts_with(other, address, access)
-    if (if result { is_rival } else { other == id }) {
-      not @cores[other].is_in_transaction() and @cores[other].birth == was.birth
-    } else {
-      @cores[other] == was and @memory.has_same_tables(old @memory, other)
-    }
-  }
-
-  // Only the losers stop waiting, and no line is any busier.
   claim every line: u16 { @queues.busy_until(line) == (old @queues).busy_until(line) }
-  claim every other in 0..@cores.size {
-    is_aborted = (other == id or not is_peek)
-      and (old self).access_code(id, address, access, other) is not none
-    @queues.waits[other] == if is_aborted { none } else { old @queues.waits[other] }
-  }
 
-  // The loser's registers are restored, and it's told why.
+  // The losers are rolled back, are told why, and stop waiting. Nobody else is disturbed.
+  claim result == ((old self).access_code(id, address, access, id) is none)
   claim every other, was in old @cores {
-    if (other == id or not is_peek)
-        and (old self).access_code(id, address, access, other) is some(code) {
-      @cores[other].is_rollback_of(was, code)
+    match (old self).access_code(id, address, access, other) {
+      some(code) => @cores[other].is_rollback_of(was, code)
+        and @cores[other].birth == was.birth
+        and @queues.waits[other] is none
+      none => @cores[other] == was
+        and @memory.has_same_tables(old @memory, other)
+        and @queues.waits[other] == old @queues.waits[other]
     }
   }
 
@@ -672,26 +630,41 @@ inline fn Machine.contend(
     }
   }
 
-  now = @cores[id].clock
-  turn = Turn { cycle: now, core: id }
-  rivals = @memory.rivals(id, address, access)
-  if not @cores[id].is_in_transaction() {
-    if rivals != 0 and not is_peek { @abort_all(rivals, :plain_access, address, turn) }
-    return true
+  // A transaction's access never disturbs an older transaction.
+  claim if (old @cores)[id].is_in_transaction() {
+    every other, was in old @cores {
+      if was.is_older_than((old @cores)[id]) { @cores[other] == was }
+    }
   }
 
-  if not @memory.can_track(id, address, access) {
-    @roll_back(id, if access is :read { :read_overflow } else { :write_overflow }, address, 0, now)
+  // A winner has a clear way, and sees what it saw before.
+  claim if result {
+    @may_go_ahead(id, address, access)
+      and every each: Address { @memory.view(id, each) == (old @memory).view(id, each) }
+  }
+
+  // A peek wins without changing anything.
+  claim if result and access is :peek { identical(self, old self) }
+
+  now = @cores[id].clock
+  rivals = @memory.rivals(id, address, access)
+  is_in_transaction = @cores[id].is_in_transaction()
+  if is_in_transaction and not @memory.can_track(id, address, access) {
+    @roll_back(id, if access is :write { :write_overflow } else { :read_overflow }, address, 0, now)
     return false
   }
 
   if rivals == 0 { return true }
-  if @has_elder(rivals, id) {
+  if is_in_transaction and @has_elder(rivals, id) {
     @roll_back(id, :conflict, address, 0, now)
     return false
   }
 
-  if not is_peek { @abort_all(rivals, :conflict, address, turn) }
+  if access.aborts_rivals {
+    cause: Cause = if is_in_transaction { :conflict } else { :plain_access }
+    @abort_all(rivals, cause, address, Turn { cycle: now, core: id })
+  }
+
   true
 }
 

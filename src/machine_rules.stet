@@ -2,6 +2,16 @@
 // go by the cores' own tables. None of this is built, and the machine's code mustn't share it.
 part of machine
 
+// The kind of access that the instruction makes, if it makes one.
+spec fn access_made_by(instruction: Instruction) -> Access? {
+  match instruction.op {
+    :load => :read
+    :peek => :peek
+    :store | :swap | :xadd | :cas => :write
+    else => none
+  }
+}
+
 // What goes in the cause register of core `other`, if core `id`'s instruction aborts it.
 spec fn Machine.abort_code(self, id: CoreId, instruction: Instruction, other: CoreId) -> Int? {
   if id >= @cores.size { return none }
@@ -9,14 +19,11 @@ spec fn Machine.abort_code(self, id: CoreId, instruction: Instruction, other: Co
   match instruction.op {
     :abort if other == id => (5 + 256 * Int(x)) % (1 << 32)
     :commit if other == id and @has_older_reader(id) => 1
-    :load => @access_code(id, try Address.of(x), :read, other)
-    :peek if other == id => @access_code(id, try Address.of(x), :read, other)
-    :store | :swap | :xadd | :cas => @access_code(id, try Address.of(x), :write, other)
-    else => none
+    else => @access_code(id, try Address.of(x), try access_made_by(instruction), other)
   }
 }
 
-// The same for an access, going by the cores' own tables. The codes are README.md's.
+// The same for an access, which is to say who loses by it. The codes are README.md's.
 spec fn Machine.access_code(
   self,
   id: CoreId,
@@ -25,18 +32,34 @@ spec fn Machine.access_code(
   other: CoreId,
 ) -> Int? {
   if id >= @cores.size { return none }
-  is_rival = other != id and @memory.conflicts_with(other, address, access)
+  loses_to_winner =
+    other != id and access is not :peek and @memory.conflicts_with(other, address, access)
   if not @cores[id].is_in_transaction() {
-    if is_rival { 2 } else { none }
+    // An access from outside a transaction always wins.
+    if loses_to_winner { 2 } else { none }
   } else if @memory.overflows(id, address, access) {
-    if other != id { none } else if access is :read { 3 } else { 4 }
+    // A transaction that outgrows a table is rolled back, and nobody else is.
+    if other != id { none } else if access is :write { 4 } else { 3 }
   } else if any elder, each in @cores {
     @memory.conflicts_with(elder, address, access) and each.is_older_than(@cores[id])
   } {
+    // So is one that conflicts with an older transaction.
     if other == id { 1 } else { none }
   } else {
-    if is_rival { 1 } else { none }
+    if loses_to_winner { 1 } else { none }
   }
+}
+
+// Whether nothing stands in the access's way. A peek may pass a writer, though a transaction's may
+// only pass a younger one.
+spec fn Machine.may_go_ahead(self, id: CoreId, address: Address, access: Access) -> Bool {
+  id < @cores.size
+    and (access is :peek or @memory.is_clear_for(id, address, access))
+    and if @cores[id].is_in_transaction() {
+      not @memory.overflows(id, address, access) and every other, each in @cores {
+        if other != id and @memory.has_written(other, address) { @cores[id].is_older_than(each) }
+      }
+    }
 }
 
 // Whether an older transaction's read table has a line that the core's transaction has written.
@@ -50,6 +73,17 @@ spec fn Machine.has_older_reader(self, id: CoreId) -> Bool {
 
 // Whether the core has gone from `was` to here by making this access.
 spec fn Machine.has_accessed(
+  self,
+  was: Machine,
+  id: CoreId,
+  instruction: Instruction,
+  address: Address,
+) -> Bool {
+  @has_read_or_written(was, id, instruction, address) and @cores[id].pc == was.cores[id].pc + 1
+}
+
+// The same, apart from moving on to the next instruction.
+spec fn Machine.has_read_or_written(
   self,
   was: Machine,
   id: CoreId,
@@ -83,13 +117,13 @@ spec fn Machine.has_accessed(
   // A transaction never runs on untracked, and a plain access has no table to hide a write in.
   is_tracked = if not before.is_in_transaction() {
     @memory.is_idle(id)
-  } else if instruction.op is :load | :peek {
-    @memory.has_read(id, address)
-  } else {
+  } else if access_made_by(instruction) is some(:write) {
     @memory.has_written(id, address)
+  } else {
+    @memory.has_read(id, address)
   }
 
-  has_right_registers and has_right_words and is_tracked and after.pc == before.pc + 1
+  has_right_registers and has_right_words and is_tracked
 }
 
 // Whether no other cause or address has been charged with anything since `was`.
@@ -105,12 +139,10 @@ spec fn Machine.has_charged_only(self, was: Machine, cause: Cause, address: Addr
 
 // The line that the core's instruction would miss on, if it started now.
 spec fn Machine.missed_line(self, id: CoreId, instruction: Instruction) -> u16? {
-  if id >= @cores.size or instruction.op is not (:load | :store | :swap | :xadd | :cas | :peek) {
-    return none
-  }
-
+  if id >= @cores.size { return none }
+  access = try access_made_by(instruction)
   line = @memory.line_of(try Address.of(@cores[id].value_of(instruction.x)))
-  if @caches.would_miss(id, line, instruction.op is not (:load | :peek)) { line } else { none }
+  if @caches.would_miss(id, line, access is :write) { line } else { none }
 }
 
 // Whether a miss has been made on the line since `was`.

@@ -4,6 +4,7 @@
 // every core may see. Each line also records which cores have it in their tables, so finding a
 // conflict is one lookup however many cores there are.
 import ./core_set { CoreCount, CoreId, CoreSet, has, only }
+import ./isa { Access }
 
 pub const word_count = 1 << 16
 pub const default_line_words = 8
@@ -24,8 +25,6 @@ pub data Geometry {
   read_entries: TableSize = default_read_entries,    // Each entry is a line.
   write_entries: TableSize = default_write_entries,  // Each entry is a word.
 }
-
-pub type Access = read | write
 
 pub data Write { address: Address, value: u32 }
 
@@ -183,7 +182,7 @@ pub inline fn Memory.rivals(self, core: CoreId, address: Address, access: Access
 
   line = @lines[@line_of(address)]
   holders = match access {
-    :read => line.writers
+    :read | :peek => line.writers
     :write => line.writers | line.readers
   }
 
@@ -193,7 +192,7 @@ pub inline fn Memory.rivals(self, core: CoreId, address: Address, access: Access
 // Whether the access needs a new entry in a table that's full.
 pub spec fn Memory.overflows(self, core: CoreId, address: Address, access: Access) -> Bool {
   core < @tables.size and match access {
-    :read =>
+    :read | :peek =>
       @tables[core].lines_read.size == @geometry.read_entries and not @has_read(core, address)
     :write => @pending(core).size == @geometry.write_entries
       and every write in @pending(core) { write.address != address }
@@ -206,7 +205,7 @@ pub inline fn Memory.can_track(self, core: CoreId, address: Address, access: Acc
 
   tables = @tables[core]
   match access {
-    :read => tables.lines_read.size < @geometry.read_entries
+    :read | :peek => tables.lines_read.size < @geometry.read_entries
       or has(@lines[@line_of(address)].readers, core)
     :write => tables.writes.size < @geometry.write_entries
       or tables.writes.any(write => write.address == address)
