@@ -1,5 +1,5 @@
-// The rules that the claims in machine.stet hold the machine to. They're written from README.md and
-// go by the cores' own tables. None of this is built, and the machine's code mustn't share it.
+// The terms that the machine's claims are written in. They come from README.md, and go by the
+// cores' own tables. None of this is built, and the machine's code mustn't share it.
 part of machine
 
 // The kind of access that the instruction makes, if it makes one.
@@ -60,6 +60,13 @@ spec fn Machine.may_go_ahead(self, id: CoreId, address: Address, access: Access)
         if other != id and @memory.has_written(other, address) { @cores[id].is_older_than(each) }
       }
     }
+}
+
+// Whether any of the rivals is older than the core.
+spec fn Machine.any_elder(self, rivals: CoreSet, id: CoreId) -> Bool {
+  id < @cores.size and any other in 0..@cores.size {
+    has(rivals, other) and @cores[other].is_older_than(@cores[id])
+  }
 }
 
 // Whether an older transaction's read table has a line that the core's transaction has written.
