@@ -25,9 +25,7 @@ pub type Queues {
   claim every line in @lines { is_first_of(@waits, line.waiters, line.first) }
 
   // Only a miss makes a line busy.
-  claim every method except [occupy] {
-    every line: u16 { @busy_until(line) == (old self).busy_until(line) }
-  }
+  claim every method except [occupy] { @is_as_busy_as(old self) }
 
 spec fn is_waiting_for(waits: Waits, core: CoreId, line: Int) -> Bool {
   waits[core] is some(wait) and wait.line == line
@@ -47,6 +45,11 @@ spec fn is_first_of(waits: Waits, waiters: CoreSet, first: CoreId?) -> Bool {
 }
 
 pub spec fn Queues.busy_until(self, line: u16) -> Int? { @lines.get(line)?.free_at }
+
+// Whether every line comes free in the same cycle as it did in `was`.
+pub spec fn Queues.is_as_busy_as(self, was: Queues) -> Bool {
+  every line: u16 { @busy_until(line) == was.busy_until(line) }
+}
 
 // Whether the line is busy, or has a waiter that came before this core's access.
 pub spec fn Queues.holds_up(self, core: CoreId, line: u16, now: Int) -> Bool {

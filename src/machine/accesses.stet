@@ -8,9 +8,9 @@ inline fn Machine.make_access(
   access: Access,
   address: Address,
 ) {
-  proved require id < @cores.size and @is_at(@cores[id].clock, id)
+  proved require id < @cores.size and @is_mid_turn(@cores[id].clock, id)
   proved require access_made_by(instruction) == access
-  claim @is_at(old @cores[id].clock, id)
+  claim @is_mid_turn(old @cores[id].clock, id)
   claim if @cores[id].is_in_transaction() == (old @cores)[id].is_in_transaction() {
     @has_accessed(old self, id, instruction, address)
   }

@@ -4,10 +4,10 @@ part of machine
 // Settles an access's conflicts. Returns true if it may go ahead, or else rolls back its own
 // transaction.
 inline fn Machine.contend(edit self, id: CoreId, address: Address, access: Access) -> Bool {
-  proved require id < @cores.size and @is_at(@cores[id].clock, id)
-  claim @is_at(old @cores[id].clock, id)
+  proved require id < @cores.size and @is_mid_turn(@cores[id].clock, id)
+  claim @is_mid_turn(old @cores[id].clock, id)
   claim @memory.words == old @memory.words and @cores.size == old @cores.size
-  claim every line: u16 { @queues.busy_until(line) == (old @queues).busy_until(line) }
+  claim @queues.is_as_busy_as(old @queues)
 
   // The losers are rolled back, are told why, and stop waiting. Nobody else is disturbed.
   claim result == ((old self).access_code(id, address, access, id) is none)
@@ -16,9 +16,7 @@ inline fn Machine.contend(edit self, id: CoreId, address: Address, access: Acces
       some(code) => @cores[other].is_rollback_of(was, code)
         and @cores[other].birth == was.birth
         and @queues.waits[other] is none
-      none => @cores[other] == was
-        and @memory.has_same_tables(old @memory, other)
-        and @queues.waits[other] == old @queues.waits[other]
+      none => @has_left_alone(old self, other) and @queues.waits[other] == old @queues.waits[other]
     }
   }
 
@@ -74,7 +72,7 @@ inline fn Machine.contend(edit self, id: CoreId, address: Address, access: Acces
 }
 
 fn Machine.has_elder(self, rivals: CoreSet, id: CoreId) -> Bool {
-  claim result == @any_elder(rivals, id)
+  claim result == @has_older_rival(rivals, id)
 
   for rival in core_set.members(rivals) {
     invariant every other in 0..64 {
@@ -95,19 +93,19 @@ fn Machine.has_elder(self, rivals: CoreSet, id: CoreId) -> Bool {
 
 fn Machine.abort_all(edit self, victims: CoreSet, cause: Cause, address: Address, turn: Turn) {
   proved require cause is not :explicit
-  proved require @is_at(turn.cycle, turn.core)
-  claim @is_at(turn.cycle, turn.core)
+  proved require @is_mid_turn(turn.cycle, turn.core)
+  claim @is_mid_turn(turn.cycle, turn.core)
   claim @has_charged_only(old self, cause, address)
   claim @memory.words == old @memory.words and @cores.size == old @cores.size
   claim every other, was in old @cores {
     if has(victims, other) {
       @cores[other].is_rollback_of(was, cause.code) and @cores[other].birth == was.birth
     } else {
-      @cores[other] == was and @memory.has_same_tables(old @memory, other)
+      @has_left_alone(old self, other)
     }
   }
 
-  claim every line: u16 { @queues.busy_until(line) == (old @queues).busy_until(line) }
+  claim @queues.is_as_busy_as(old @queues)
   claim every other in 0..@cores.size {
     @queues.waits[other] == if has(victims, other) { none } else { old @queues.waits[other] }
   }
@@ -126,7 +124,7 @@ fn Machine.abort_all(edit self, victims: CoreSet, cause: Cause, address: Address
       if has(victims, other) and not has(_rest.unvisited, other) {
         @cores[other].is_rollback_of(was, cause.code) and @cores[other].birth == was.birth
       } else {
-        @cores[other] == was and @memory.has_same_tables(old @memory, other)
+        @has_left_alone(old self, other)
       }
     }
 
@@ -152,9 +150,7 @@ fn Machine.roll_back(
   claim @cores[id].clock == now + @config.abort_cycles
   claim @memory.is_idle(id) and @cores[id].birth == old @cores[id].birth
   claim @cores[id].is_rollback_of(old @cores[id], (cause.code + 256 * detail) % (1 << 32))
-  claim every other, was in old @cores {
-    other == id or (@cores[other] == was and @memory.has_same_tables(old @memory, other))
-  }
+  claim every other in 0..(old @cores).size { other == id or @has_left_alone(old self, other) }
 
   claim @has_charged_only(old self, cause, address)
 

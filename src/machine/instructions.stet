@@ -7,8 +7,8 @@ const commit_cycles = 4
 // Carries out the instruction, unless it's one that the core can run alone.
 inline fn Machine.execute(edit self, id: CoreId, instruction: Instruction) {
   // Instructions take effect in the order of their cycles, and none sets a clock to before its own.
-  proved require @is_turn_of(id) and @is_at(@cores[id].clock, id)
-  claim @is_at(old @cores[id].clock, id)
+  proved require @is_turn_of(id) and @is_mid_turn(@cores[id].clock, id)
+  claim @is_mid_turn(old @cores[id].clock, id)
 
   // A transaction changes shared memory only by committing, and then with all of its writes.
   claim if succeeds and (old @cores)[id].is_in_transaction() {
@@ -61,9 +61,7 @@ inline fn Machine.execute(edit self, id: CoreId, instruction: Instruction) {
 
   // It disturbs no other core, and outside a transaction it leaves no trace in any table.
   claim if instruction.op is :peek {
-    every other, was in old @cores {
-      other == id or (@cores[other] == was and @memory.has_same_tables(old @memory, other))
-    }
+    every other in 0..(old @cores).size { other == id or @has_left_alone(old self, other) }
   }
 
   claim if instruction.op is :peek and not (old @cores)[id].is_in_transaction() {
@@ -75,7 +73,7 @@ inline fn Machine.execute(edit self, id: CoreId, instruction: Instruction) {
     every other, was in old @cores {
       match (old self).abort_code(id, instruction, other) {
         some(code) => @cores[other].is_rollback_of(was, code)
-        none if other != id => @cores[other] == was and @memory.has_same_tables(old @memory, other)
+        none if other != id => @has_left_alone(old self, other)
         none => instruction.op is :begin | :commit or @cores[other].checkpoint == was.checkpoint
       }
     }

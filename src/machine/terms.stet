@@ -63,7 +63,7 @@ spec fn Machine.may_go_ahead(self, id: CoreId, address: Address, access: Access)
 }
 
 // Whether any of the rivals is older than the core.
-spec fn Machine.any_elder(self, rivals: CoreSet, id: CoreId) -> Bool {
+spec fn Machine.has_older_rival(self, rivals: CoreSet, id: CoreId) -> Bool {
   id < @cores.size and any other in 0..@cores.size {
     has(rivals, other) and @cores[other].is_older_than(@cores[id])
   }
@@ -131,6 +131,13 @@ spec fn Machine.has_read_or_written(
   }
 
   has_right_registers and has_right_words and is_tracked
+}
+
+// Whether the core and its tables are just as they were in `was`.
+spec fn Machine.has_left_alone(self, was: Machine, id: Int) -> Bool {
+  @cores.get(id) is some(each)
+    and was.cores.get(id) == each
+    and @memory.has_same_tables(was.memory, id)
 }
 
 // Whether no other cause or address has been charged with anything since `was`.
@@ -209,7 +216,7 @@ spec fn Machine.is_due_from(self, id: Int, now: Int) -> Bool {
   @is_scheduled(id) and (@schedule.due(id) else now) >= now
 }
 
-// What holds between instructions. No core is still to run in a cycle before one in which an open
+// What holds between turns. No core is still to run in a cycle before one in which an open
 // transaction began.
 pub spec fn Machine.is_in_step(self) -> Bool {
   every id in 0..@cores.size {
@@ -241,8 +248,9 @@ spec fn Machine.is_next_turn(self, turn: Turn) -> Bool {
     }
 }
 
-// What holds while one core runs an instruction in the cycle `now`.
-spec fn Machine.is_at(self, now: Int, running: CoreId) -> Bool {
+// What holds while one core takes its turn in the cycle `now`. No transaction began after that
+// cycle, and no other core is still to run before it.
+spec fn Machine.is_mid_turn(self, now: Int, running: CoreId) -> Bool {
   now <= @config.max_cycles and every id, each in @cores {
     each.has_begun_by(now)
       and if id == running {

@@ -9,7 +9,7 @@ inline fn Machine.may_start(edit self, turn: Turn, instruction: Instruction) -> 
   proved require instruction.op is :halt or not @is_at_halt(turn.core)
   claim if result {
     @is_turn_of(turn.core)
-      and @is_at(turn.cycle, turn.core)
+      and @is_mid_turn(turn.cycle, turn.core)
       and @cores[turn.core].clock == turn.cycle
   } else {
     @is_in_step()
@@ -17,7 +17,7 @@ inline fn Machine.may_start(edit self, turn: Turn, instruction: Instruction) -> 
 
   claim @cores.size == old @cores.size
     and @missed_line(turn.core, instruction) == (old self).missed_line(turn.core, instruction)
-  claim every line: u16 { @queues.busy_until(line) == (old @queues).busy_until(line) }
+  claim @queues.is_as_busy_as(old @queues)
   claim every other, was in old @cores {
     other == turn.core
       or (@cores[other] == was and @queues.waits[other] == old @queues.waits[other])
@@ -63,7 +63,7 @@ inline fn Machine.line_to_wait_for(self, turn: Turn, instruction: Instruction) -
 // turn after this one, since the line may be left free.
 fn Machine.end_wait(edit self, id: CoreId, turn: Turn) {
   claim @cores.size == old @cores.size and not @is_waiting(id)
-  claim every line: u16 { @queues.busy_until(line) == (old @queues).busy_until(line) }
+  claim @queues.is_as_busy_as(old @queues)
   claim every other, was in old @cores {
     other == id or (@cores[other] == was and @queues.waits[other] == old @queues.waits[other])
   }
