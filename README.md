@@ -313,7 +313,7 @@ four of x. Numbers are little-endian, and unused fields are zero.
 
 These are proved of the accesses, `begin`, `commit`, `abort` and `giveup`, for any program, number
 of cores and options. The claims start at `Machine.take_turn` and `Machine.execute` in
-src/machine/, where terms.stet has their terms. Below, N is `--transfer-cycles`.
+src/machine/, where rules.stet has each rule by name. Below, N is `--transfer-cycles`.
 
 - **All or none.** A transaction's instructions leave shared memory alone, apart from `commit`,
   which, unless it aborts, makes every word what the transaction saw. A core sees its own writes and

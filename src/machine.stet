@@ -1,7 +1,7 @@
 // The whole multiprocessor: its options, its state, and what always holds of that state. Each of
-// its jobs has a part, and the last part has what their claims are written in.
+// its jobs has a part, whose claims name the rules that it keeps.
 part machine/turns, machine/waiting, machine/instructions, machine/accesses, machine/conflicts
-part machine/terms
+part machine/rules, machine/terms
 
 import ./caches { Caches }
 import ./core { Cause, Core }

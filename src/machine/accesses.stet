@@ -15,15 +15,8 @@ inline fn Machine.make_access(
     @has_accessed(old self, id, instruction, address)
   }
 
-  claim every other, each in @cores {
-    every held: Address {
-      if each.is_in_transaction() and (old @memory).holds(other, held) {
-        @memory.holds(other, held) and @memory.words[held] == old @memory.words[held]
-      }
-    }
-  }
-
-  claim @has_occupied_lines(old self, old @cores[id].clock)
+  claim @loses_no_update(old self)
+  claim @occupies_missed_lines(old self, old @cores[id].clock)
 
   if not @contend(id, address, access) { return }
   @read_or_write(id, instruction, access, address)
@@ -40,13 +33,7 @@ inline fn Machine.read_or_write(
 ) {
   proved require access_made_by(instruction) == access and @may_go_ahead(id, address, access)
   claim @has_read_or_written(old self, id, instruction, address)
-  claim every other, each in @cores {
-    every held: Address {
-      if each.is_in_transaction() and (old @memory).holds(other, held) {
-        @memory.holds(other, held) and @memory.words[held] == old @memory.words[held]
-      }
-    }
-  }
+  claim @loses_no_update(old self)
 
   edit accessor = @cores[id]
   found = @memory.seen_by(id, address)
@@ -70,7 +57,7 @@ inline fn Machine.read_or_write(
 // Brings the line to the core's cache, and returns the cycles that the access takes.
 inline fn Machine.fetch(edit self, id: CoreId, line: u16, access: Access) -> Delay {
   proved require id < @cores.size
-  claim @queues.waits == old @queues.waits and @has_occupied_lines(old self, @cores[id].clock)
+  claim @queues.waits == old @queues.waits and @occupies_missed_lines(old self, @cores[id].clock)
   claim every each: u16 {
     @has_missed_on(old self, each)
       == (each == line and (old @caches).would_miss(id, line, access is :write))

@@ -8,6 +8,7 @@ inline fn Machine.contend(edit self, id: CoreId, address: Address, access: Acces
   claim @is_mid_turn(old @cores[id].clock, id)
   claim @memory.words == old @memory.words and @cores.size == old @cores.size
   claim @queues.is_as_busy_as(old @queues)
+  claim @spares_elders(old self, id)
 
   // The losers are rolled back, are told why, and stop waiting. Nobody else is disturbed.
   claim result == ((old self).access_code(id, address, access, id) is none)
@@ -30,13 +31,6 @@ inline fn Machine.contend(edit self, id: CoreId, address: Address, access: Acces
       if (old self).access_code(id, address, access, other) == Int(cause.code) {
         @has_charged_only(old self, cause, address)
       }
-    }
-  }
-
-  // A transaction's access never disturbs an older transaction.
-  claim if (old @cores)[id].is_in_transaction() {
-    every other, was in old @cores {
-      if was.is_older_than((old @cores)[id]) { @cores[other] == was }
     }
   }
 

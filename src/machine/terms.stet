@@ -164,18 +164,6 @@ spec fn Machine.has_missed_on(self, was: Machine, line: u16) -> Bool {
   @caches.holders_of(line) != was.caches.holders_of(line)
 }
 
-// Whether each line that was missed on in the cycle `now` is busy for --transfer-cycles, and every
-// other line is as busy as it was.
-spec fn Machine.has_occupied_lines(self, was: Machine, now: Int) -> Bool {
-  every line: u16 {
-    if @config.transfer_cycles > 0 and @has_missed_on(was, line) {
-      @queues.busy_until(line) is some(cycle) and cycle == now + @config.transfer_cycles
-    } else {
-      @queues.busy_until(line) == was.queues.busy_until(line)
-    }
-  }
-}
-
 spec fn Machine.is_at_halt(self, id: Int) -> Bool {
   @cores.get(id) is some(each)
     and @program_of.get(id) is some(dealt)

@@ -40,26 +40,9 @@ pub fn Machine.take_turns(edit self, count: Int) -> Bool {
 inline fn Machine.take_turn(edit self, has_queues: Bool) -> Bool {
   proved require @is_in_step() and has_queues == (@config.transfer_cycles > 0)
   claim if succeeds { @is_in_step() and (result or @is_over()) }
-
-  // A miss is only made once its line is free, and never ahead of a core that was waiting first.
-  claim every line: u16 {
-    if has_queues and @has_missed_on(old self, line) {
-      (old @schedule).next() is some(taken)
-        and not (old @queues).holds_up(taken.core, line, taken.cycle)
-    }
-  }
-
-  // It then keeps the line busy, and nothing frees it sooner.
-  claim @has_occupied_lines(old self, (old @schedule).next()?.cycle else 0)
-
-  // While the run goes on, a waiter keeps its place until it's aborted or its own turn comes.
-  claim if succeeds and result {
-    every other, was in old @cores {
-      (old @schedule).next()?.core == other
-        or @cores[other].tally.aborts > was.tally.aborts
-        or @queues.waits[other] == old @queues.waits[other]
-    }
-  }
+  claim if has_queues { @misses_in_order(old self) }
+  claim @occupies_missed_lines(old self, (old @schedule).next()?.cycle else 0)
+  claim if succeeds and result { @keeps_waiters_in_place(old self) }
 
   turn = @schedule.next() else return false
   id = turn.core
