@@ -6,6 +6,15 @@ const transactions: [u8] = embed "../examples/transactions.s"
 
 fn with_tool(scene: fn()) { scenarios.run(main, autostart: false, scene) }
 
+fn write_program(path: Str, source: Str) { write_file(path, assembler.assemble(source).encode()) }
+
+// Returns what the command prints, and expects it to succeed with no message.
+fn output_of(command: Str) -> Text {
+  result = run_command(command)
+  expect result.exit_code == 0 and result.stderr == ""
+  result.stdout
+}
+
 test "list prints a byte program" with scenarios {
   with_tool(() => {
     write_file("p.bin", concat(["HTM1", [0x30, 0x10, 0, 0, 64, 0, 0, 0], [u8(0); 8]]))
@@ -35,6 +44,17 @@ test "asm writes a byte program" with scenarios {
   })
 }
 
+test "asm writes the bytes that the other tests run" with scenarios {
+  with_tool(() => {
+    source =
+      each(safe, racy, adder, retrier, shop, undo, second_attempt, peeked_writer, three_causes)
+    write_file("p.s", source)
+    write_program("expected.bin", source)
+    expect run_command("asm p.s -o p.bin") == CommandResult {}
+    expect read_file_bytes("p.bin") == read_file_bytes("expected.bin")
+  })
+}
+
 test "asm writes nothing after a mistake, and never over its source" with scenarios {
   with_tool(() => {
     write_file("bad.s", "halt\nfly\n")
@@ -51,7 +71,9 @@ test "asm writes nothing after a mistake, and never over its source" with scenar
 
 test "asm ends a comment at a lone carriage return" with scenarios {
   with_tool(() => {
-    expect output_for("set r1, 1 ; one\rstore r1, [0]\nhalt\n", "run p.bin --dump") == """
+    write_file("p.s", "set r1, 1 ; one\rstore r1, [0]\nhalt\n")
+    expect run_command("asm p.s -o p.bin") == CommandResult {}
+    expect output_of("run p.bin --dump") == """
       1 core halted after 31 cycles.
 
       commits   0
@@ -78,7 +100,9 @@ test "asm ends a constant, a label and an instruction at a lone carriage return"
   with_tool(() => {
     source = "; Three sales.\rcounter = 64 ; its address\r\ragain: ; a label alone\r\nset r1, 1\r"
       + "xadd r1, [counter] ; a sale\rjlt r1, 2, again\rhalt ; done\r"
-    expect output_for(source, "list p.bin") == """
+    write_file("p.s", source)
+    expect run_command("asm p.s -o p.bin") == CommandResult {}
+    expect output_of("list p.bin") == """
       set r1, 1                    ; 0
       xadd r1, [64]                ; 1
       jlt r1, 2, 0                 ; 2
@@ -99,8 +123,6 @@ test "a message counts the lines that end in a lone carriage return" with scenar
       == CommandResult { exit_code: 1, stderr: "htm: bad.s:{message}\n" }
   })
 }
-
-fn write_program(path: Str, source: Str) { write_file(path, assembler.assemble(source).encode()) }
 
 test "run deals the programs to the cores in turn" with scenarios {
   with_tool(() => {
@@ -339,39 +361,38 @@ const racy = "load r1, [64]\nwork 10\nadd r1, r1, 1\nstore r1, [64]\nhalt"
 
 const heading = "Speedup of racy.bin over safe.bin. A * marks where it wins.\n\n"
 
-fn compare_safe_and_racy(options: Str) -> CommandResult {
-  write_program("safe.bin", safe)
-  write_program("racy.bin", racy)
-  run_command("compare safe.bin racy.bin {options}")
-}
-
 test "compare shows where the memory differs, names the first cell and exits with 4"
     with scenarios {
   with_tool(() => {
-    expect compare_safe_and_racy("--cores 1,2 --vary r3=0,7") == CommandResult {
+    write_program("safe.bin", safe)
+    write_program("racy.bin", racy)
+    expect run_command("compare safe.bin racy.bin --cores 1,2 --vary r3=0,7") == CommandResult {
       exit_code: 4,
       stdout: "{heading}cores        1        2\nr3=0    *1.52x  differs\nr3=7   differs  differs\n",
       stderr: "htm: with --cores 2 --set r3=0: word 64 is 2 after safe.bin, but 1 after racy.bin\n",
     }
 
     // Words 8 and 64 both differ. Without --vary, there's no row to name.
-    expect compare_safe_and_racy("--cores 2,1 --set r3=0x10000").stderr
+    expect run_command("compare safe.bin racy.bin --cores 2,1 --set r3=0x10000").stderr
       == "htm: with --cores 2: word 8 is 65536 after safe.bin, but 0 after racy.bin\n"
   })
 }
 
 test "a difference outranks an unfinished cell, and a fault outranks both" with scenarios {
   with_tool(() => {
-    expect compare_safe_and_racy("--cores 1,2 --vary r2=1000000000,1") == CommandResult {
-      exit_code: 4,
-      stdout: heading + """
-        cores                   1           2
-        r2=1000000000  unfinished  unfinished
-        r2=1               *1.52x     differs
+    write_program("safe.bin", safe)
+    write_program("racy.bin", racy)
+    expect run_command("compare safe.bin racy.bin --cores 1,2 --vary r2=1000000000,1")
+      == CommandResult {
+        exit_code: 4,
+        stdout: heading + """
+          cores                   1           2
+          r2=1000000000  unfinished  unfinished
+          r2=1               *1.52x     differs
 
-        """,
-      stderr: "htm: with --cores 2 --set r2=1: word 64 is 2 after safe.bin, but 1 after racy.bin\n",
-    }
+          """,
+        stderr: "htm: with --cores 2 --set r2=1: word 64 is 2 after safe.bin, but 1 after racy.bin\n",
+      }
 
     // It faults only in the last cell, where the baseline is unfinished.
     write_program("bad.bin", "param r2, 0\nsub r2, r2, 999\ndiv r2, r2, r2\nhalt")
@@ -385,9 +406,11 @@ test "a difference outranks an unfinished cell, and a fault outranks both" with 
 
 test "--check chooses the words that have to agree" with scenarios {
   with_tool(() => {
+    write_program("safe.bin", safe)
+    write_program("racy.bin", racy)
     options = "--cores 1,2 --set r3=7 --check"
     for range in ["9-64", "64-64", "0x40-0xffff"] {
-      expect compare_safe_and_racy("{options} {range}") == CommandResult {
+      expect run_command("compare safe.bin racy.bin {options} {range}") == CommandResult {
         exit_code: 4,
         stdout: "{heading}cores         1        2\nspeedup  *1.52x  differs\n",
         stderr: "htm: with --cores 2: word 64 is 2 after safe.bin, but 1 after racy.bin\n",
@@ -395,7 +418,7 @@ test "--check chooses the words that have to agree" with scenarios {
     }
 
     for range in ["none", "9-63", "0-7", "65-65535"] {
-      expect compare_safe_and_racy("{options} {range}")
+      expect run_command("compare safe.bin racy.bin {options} {range}")
         == CommandResult { stdout: "{heading}cores         1      2\nspeedup  *1.52x  0.90x\n" }
     }
 
@@ -415,17 +438,19 @@ test "without --check, the first and last words of memory are checked" with scen
 
 test "--check refuses anything else" with scenarios {
   with_tool(() => {
+    write_program("safe.bin", safe)
+    write_program("racy.bin", racy)
     for range in [
       "64-9", "1-0", "0-65536", "65536-65537", "0-0x10000", "0-4294967296", "5", "5-", "-5", "-",
       "", "1-2-3", "1--2", "+1-2", "1-2,4-5", "1..2", "a-f", "all", "None", "none-none",
     ] {
-      expect compare_safe_and_racy("--check={range}") == CommandResult {
+      expect run_command("compare safe.bin racy.bin --check={range}") == CommandResult {
         exit_code: 2,
         stderr: "htm: --check takes none, or FIRST-LAST with 0 <= FIRST <= LAST <= 65535\n",
       }
     }
 
-    expect compare_safe_and_racy("--check none --check 0-9").exit_code == 2
+    expect run_command("compare safe.bin racy.bin --check none --check 0-9").exit_code == 2
   })
 }
 
@@ -437,7 +462,7 @@ test "a second --vary is refused, since a table can only show one" with scenario
   })
 }
 
-test "only --set can be repeated" with scenarios {
+test "of the options that take a value, only --set can be repeated" with scenarios {
   with_tool(() => {
     write_program("p.bin", "param r1, 0\nparam r2, 0\nhalt")
     expect run_command("run p.bin --dump --set r1=1 --set r2=2 --set r1=3").stdout
@@ -455,17 +480,10 @@ const adder =
 
 const retrier = "try: begin r5, try\nload r1, [64]\nwork 20\nadd r1, r1, 1\nstore r1, [64]\ncommit\nload r2, [8]\nhalt"
 
-fn run_on_counter(command: Str) -> CommandResult {
-  write_program("add.bin", adder)
-  write_program("tx.bin", retrier)
-  run_command(command)
-}
-
 test "the report shows the time spent queuing, and for which line" with scenarios {
   with_tool(() => {
-    result = run_on_counter("run add.bin --cores 3 --transfer-cycles 40 --dump")
-    expect result.exit_code == 0 and result.stderr == ""
-    expect result.stdout == """
+    write_program("add.bin", adder)
+    expect output_of("run add.bin --cores 3 --transfer-cycles 40 --dump") == """
       3 cores halted after 118 cycles.
 
       commits   0
@@ -496,9 +514,8 @@ test "the report shows the time spent queuing, and for which line" with scenario
 
 test "a transaction's waits count as its other cycles do, and still show by line" with scenarios {
   with_tool(() => {
-    result = run_on_counter("run tx.bin --cores 3 --transfer-cycles 40 --per-core")
-    expect result.exit_code == 0 and result.stderr == ""
-    expect result.stdout == """
+    write_program("tx.bin", retrier)
+    expect output_of("run tx.bin --cores 3 --transfer-cycles 40 --per-core") == """
       3 cores halted after 399 cycles.
 
       commits   3
@@ -532,7 +549,8 @@ test "a transaction's waits count as its other cycles do, and still show by line
 
 test "--max-cycles ends the waits" with scenarios {
   with_tool(() => {
-    result = run_on_counter("run add.bin --cores 3 --transfer-cycles 4294967295")
+    write_program("add.bin", adder)
+    result = run_command("run add.bin --cores 3 --transfer-cycles 4294967295")
     expect result.exit_code == 3 and result.stderr.contains("--max-cycles")
     expect result.stdout == """
       3 cores stopped unfinished after 1,000,000,000 cycles.
@@ -557,8 +575,10 @@ test "--max-cycles ends the waits" with scenarios {
 
 test "--vary tries several machines, and overrides the option" with scenarios {
   with_tool(() => {
+    write_program("add.bin", adder)
+    write_program("tx.bin", retrier)
     options = "--cores 1,2,4 --transfer-cycles 7 --vary transfer-cycles=0,40,200"
-    expect run_on_counter("compare add.bin tx.bin {options}") == CommandResult {
+    expect run_command("compare add.bin tx.bin {options}") == CommandResult {
       stdout: """
         Speedup of tx.bin over add.bin. A * marks where it wins.
 
@@ -574,7 +594,9 @@ test "--vary tries several machines, and overrides the option" with scenarios {
 
 test "a message names a cell by the option that was varied" with scenarios {
   with_tool(() => {
-    expect run_on_counter("compare add.bin tx.bin --cores 2 --set r1=3 --vary miss-cycles=5,50")
+    write_program("add.bin", adder)
+    write_program("tx.bin", retrier)
+    expect run_command("compare add.bin tx.bin --cores 2 --set r1=3 --vary miss-cycles=5,50")
       == CommandResult {
         exit_code: 4,
         stdout: """
@@ -633,9 +655,11 @@ test "--vary takes just the values that an option does, and gives the same run" 
 
 test "--vary refuses any other name, or a bad value, before anything runs" with scenarios {
   with_tool(() => {
+    write_program("add.bin", adder)
+    write_program("tx.bin", retrier)
     options = "transfer-cycles, miss-cycles, abort-cycles, line-words, read-entries, write-entries"
     for name in ["max-cycles", "cores", "miss_cycles", "r16"] {
-      expect run_on_counter("compare add.bin tx.bin --vary {name}=1") == CommandResult {
+      expect run_command("compare add.bin tx.bin --vary {name}=1") == CommandResult {
         exit_code: 2,
         stderr: "htm: '{name}' isn't a register from r0 to r15, or one of {options}\n",
       }
@@ -691,18 +715,11 @@ const undo = """
   halt
   """
 
-// Assembles the source, and returns what the command prints for it.
-fn output_for(source: Str, command: Str) -> Text {
-  write_file("p.s", source)
-  expect run_command("asm p.s -o p.bin") == CommandResult {}
-  result = run_command(command)
-  expect result.exit_code == 0 and result.stderr == ""
-  result.stdout
-}
-
 test "asm reads peek, and list prints it" with scenarios {
   with_tool(() => {
-    expect output_for(shop, "list p.bin") == """
+    write_file("p.s", shop)
+    expect run_command("asm p.s -o p.bin") == CommandResult {}
+    expect output_of("list p.bin") == """
       param r15, 64                ; 0
       core r0                      ; 1
       jne r0, 0, 10                ; 2
@@ -725,7 +742,8 @@ test "asm reads peek, and list prints it" with scenarios {
 
 test "a transaction that's watched commits, and peeks at its own write" with scenarios {
   with_tool(() => {
-    expect output_for(shop, "run p.bin --cores 2 --dump") == """
+    write_program("p.bin", shop)
+    expect output_of("run p.bin --cores 2 --dump") == """
       2 cores halted after 144 cycles.
 
       commits   1
@@ -751,7 +769,8 @@ test "a transaction that's watched commits, and peeks at its own write" with sce
 
 test "a peek queues as a load does" with scenarios {
   with_tool(() => {
-    expect output_for(shop, "run p.bin --cores 3 --transfer-cycles 45 --dump") == """
+    write_program("p.bin", shop)
+    expect output_of("run p.bin --cores 3 --transfer-cycles 45 --dump") == """
       3 cores halted after 229 cycles.
 
       commits   1
@@ -782,7 +801,8 @@ test "a peek queues as a load does" with scenarios {
 
 test "a peek never shows a write that's rolled back" with scenarios {
   with_tool(() => {
-    expect output_for(undo, "run p.bin --cores 2 --dump") == """
+    write_program("p.bin", undo)
+    expect output_of("run p.bin --cores 2 --dump") == """
       2 cores halted after 212 cycles.
 
       commits   0
@@ -866,7 +886,8 @@ const second_attempt = """
 
 test "a retry keeps its age, and beats a transaction that began meanwhile" with scenarios {
   with_tool(() => {
-    expect output_for(second_attempt, "run p.bin --cores 2 --per-core --dump") == """
+    write_program("p.bin", second_attempt)
+    expect output_of("run p.bin --cores 2 --per-core --dump") == """
       2 cores halted after 117 cycles.
 
       commits   1
@@ -903,8 +924,9 @@ test "a retry keeps its age, and beats a transaction that began meanwhile" with 
 
 test "after giveup, the next attempt is the younger and loses" with scenarios {
   with_tool(() => {
+    write_program("p.bin", second_attempt)
     command = "run p.bin --cores 2 --set r9=0 --set r9=1 --dump --dump"
-    expect output_for(second_attempt, command) == """
+    expect output_of(command) == """
       2 cores halted after 252 cycles.
 
       commits   1
@@ -957,7 +979,8 @@ const peeked_writer = """
 
 test "a commit loses while an older transaction has peeked at its line" with scenarios {
   with_tool(() => {
-    expect output_for(peeked_writer, "run p.bin --cores 2 --per-core --dump") == """
+    write_program("p.bin", peeked_writer)
+    expect output_of("run p.bin --cores 2 --per-core --dump") == """
       2 cores halted after 878 cycles.
 
       commits    2
@@ -1021,8 +1044,9 @@ const three_causes = """
 
 test "both overflows and a plain access each abort with their own cause" with scenarios {
   with_tool(() => {
+    write_program("p.bin", three_causes)
     command = "run p.bin --cores 4 --read-entries 1 --write-entries 1 --top 2 --dump"
-    expect output_for(three_causes, command) == """
+    expect output_of(command) == """
       4 cores halted after 137 cycles.
 
       commits   0
