@@ -1,16 +1,6 @@
 // Each test gives every core a program of its own. A miss takes 30 cycles, an abort 20, and a begin
 // or a commit 4.
-import ./assembler
-
-fn run_with(sources: [Str], config: Config = Config {}) -> Machine {
-  var machine = Machine.new(
-    sources.map(source => assembler.assemble(source.replace("|", "\n"))),
-    sources.size,
-    config,
-  )
-  machine.run()
-  machine
-}
+import ./test_machines { machine_with, run_with }
 
 // A program that tries the body once as a transaction, and leaves any cause in r15.
 fn once(before: Str, body: Str) -> Text {
@@ -205,7 +195,7 @@ fn Machine.clocks(self) -> List<Int> { @cores.map(each => each.clock) }
 
 test "misses on one line go one at a time, in order of arrival and the lower core first in a tie" {
   sources = [9, 0, 5, 5].map(at => "work {at} | load r1, [{at % 8}] | halt")
-  machine = run_with(sources.map(source => source[..]), queuing)
+  machine = run_with(sources, queuing)
   expect machine.clocks() == [331, 31, 131, 231]
   expect machine.cores.map(each => each.tally.queued_cycles) == [292, 0, 96, 196]
 }
@@ -275,7 +265,7 @@ test "the limit on cycles ends a wait, with the access not made" {
 
 test "a wait takes a few turns, however long it is and however many are ahead" {
   config = Config { transfer_cycles: each(1, 0xffff_ffff) }
-  var machine = Machine.new([assembler.assemble("store r1, [0]\nhalt")], 64, config)
+  var machine = machine_with(["store r1, [0] | halt"], config, core_count: 64)
   expect not machine.take_turns(4 * 64)
   expect machine.has_halted() and machine.elapsed() == 63 * config.transfer_cycles + 30
 }

@@ -1,13 +1,8 @@
-import ./assembler
 import ./machine { Config }
 import ./memory { Geometry }
+import ./test_machines { run_with }
 
-fn report_on(source: Str, detail: Detail) -> Text {
-  config = Config { geometry: Geometry { write_entries: 1 } }
-  var emulated = Machine.new([assembler.assemble(source)], 1, config)
-  emulated.run()
-  describe(emulated, detail)
-}
+const one_write = Config { geometry: Geometry { write_entries: 1 } }
 
 // Each overflow wastes 4 cycles to begin, 20 to roll back, and 1 for a store that hits.
 const overflows = """
@@ -35,7 +30,8 @@ const overflows = """
   """
 
 test "every part of a report" {
-  expect report_on(overflows, Detail { top: 2, per_core: true, dump: true }) == """
+  detail = Detail { top: 2, per_core: true, dump: true }
+  expect describe(run_with([overflows], one_write), detail) == """
     1 core halted after 1,164 cycles.
 
     commits   1
@@ -70,12 +66,10 @@ test "every part of a report" {
 
 // Core 0 begins in cycle 0, and core 1's load aborts it in cycle 10. Core 1 halts in cycle 140.
 test "the shares are of each core's time until it halted, and the dump has every core" {
-  programs = [
-    "begin r1, end\nstore r1, [5]\ncommit\nend: halt",
-    "work 10\nload r2, [6]\npause 99\nset r3, 7\nhalt",
-  ].map(source => assembler.assemble(source))
-  var emulated = Machine.new(programs, 2, Config {})
-  emulated.run()
+  emulated = run_with([
+    "begin r1, end | store r1, [5] | commit | end: halt",
+    "work 10 | load r2, [6] | pause 99 | set r3, 7 | halt",
+  ])
   expect describe(emulated, Detail { dump: true }) == """
     2 cores halted after 140 cycles.
 
@@ -105,16 +99,15 @@ test "the shares are of each core's time until it halted, and the dump has every
 }
 
 test "a run of no cycles has no shares, and no tables of aborts" {
-  expect report_on("halt", Detail {}).ends_with("other                   0      -\n")
+  expect describe(run_with(["halt"], one_write), Detail {})
+    .ends_with("other                   0      -\n")
 }
 
 // Each address has a core of its own, which loads it in cycle 0.
 fn report_on_loads(addresses: [Int], top: Size) -> Text {
-  programs = addresses.map(address => assembler.assemble("load r1, [{address}]\nhalt"))
+  sources = addresses.map(address => "load r1, [{address}] | halt")
   config = Config { geometry: Geometry { line_words: 1 }, transfer_cycles: 1000 }
-  var emulated = Machine.new(programs, programs.size, config)
-  emulated.run()
-  describe(emulated, Detail { top })
+  describe(run_with(sources, config), Detail { top })
 }
 
 test "lines are ranked by cycles waited, and the lowest first in a tie" {

@@ -1,8 +1,10 @@
 // Whole programs under contention, judged by what their users would see and not by the model.
 import ./assembler
 import ./comparison { Contender }
+import ./core_set { CoreCount }
 import ./machine { Config, Delay, Machine, TransferDelay }
 import ./memory { Geometry, LineWords }
+import ./test_machines { Params, run_with }
 
 const one_lock: [u8] = embed "../examples/one_lock.s"
 const item_locks: [u8] = embed "../examples/item_locks.s"
@@ -16,14 +18,13 @@ type ShortDelay = Delay where it <= 60
 type ShortTransfer = TransferDelay where it <= 60
 type Attempts = u32 where it <= 3
 
-fn finished(sources: [Str], core_count: Int, config: Config, params: [(u8, u32)] = []) -> Machine {
-  var programs = sources.map(source => assembler.assemble(source))
-  for (register, value) in params {
-    for edit each in programs { each.set_param(register, value) }
-  }
-
-  var emulated = Machine.new(programs, core_count, Config { ..config, max_cycles: 10_000_000 })
-  emulated.run()
+fn run_until_halted(
+  sources: [Text],
+  config: Config,
+  core_count: CoreCount? = none,
+  params: Params = [],
+) -> Machine {
+  emulated = run_with(sources, Config { ..config, max_cycles: 10_000_000 }, core_count, params)
   expect emulated.has_halted()
   emulated
 }
@@ -44,11 +45,11 @@ test "no sale is lost or counted twice, with locks or without" (
     transfer_cycles,
   }
 
-  params: List<(u8, u32)> = [(15, 20), (14, popular), (11, attempts)]
-  optimistic = finished([transactions.utf8_lossy()], core_count, config, params)
+  params: Params = [(15, 20), (14, popular), (11, attempts)]
+  optimistic = run_until_halted([transactions.utf8_lossy()], config, core_count, params)
   expect optimistic.memory.words.sum(word => Int(word)) == 20 * core_count
   for source in [one_lock, item_locks] {
-    expect finished([source.utf8_lossy()], core_count, config, params).memory.words
+    expect run_until_halted([source.utf8_lossy()], config, core_count, params).memory.words
       == optimistic.memory.words
   }
 }
@@ -72,18 +73,19 @@ test "README.md has a row for each param of the examples, with its default" {
 test "the display follows the sales, and lets the orders commit as a load wouldn't" {
   (read, commits, aborts) = each(("peek", 1000, 0), ("load", 0, 8000))
   watcher = display.utf8_lossy().replace("peek", read)
-  emulated = finished([transactions.utf8_lossy(), watcher], 2, Config {}, [(14, 100), (13, 1)])
+  emulated =
+    run_until_halted([transactions.utf8_lossy(), watcher], Config {}, params: [(14, 100), (13, 1)])
   expect emulated.cores[0].tally.commits == commits and emulated.cores[0].tally.aborts == aborts
   expect emulated.cores[1].registers[3] == 1000
 }
 
 test "the display switches off after r9 looks in a row with no sale, even if sales go on" {
   (seller, watcher) = (transactions.utf8_lossy(), display.utf8_lossy())
-  early = finished([seller, watcher], 2, Config {}, [(14, 5)])
+  early = run_until_halted([seller, watcher], Config {}, params: [(14, 5)])
   expect early.cores[1].clock == 24_031 and early.cores[1].registers[3] == 0
   expect early.cores[0].clock == 203_981 and early.memory.words[1024] == 5
 
-  patient = finished([seller, watcher], 2, Config {}, [(14, 5), (9, 10_000)])
+  patient = run_until_halted([seller, watcher], Config {}, params: [(14, 5), (9, 10_000)])
   expect patient.cores[1].clock > patient.cores[0].clock and patient.cores[1].registers[3] == 5
 }
 
@@ -166,7 +168,7 @@ test "nobody sees half of a transaction" (
   })
 
   config = Config { miss_cycles, abort_cycles, transfer_cycles }
-  emulated = finished(sources.map(source => source[..]), sources.size, config)
+  emulated = run_until_halted(sources, config)
   expect emulated.memory.words[0] == 30 * updaters and emulated.memory.words[64] == 30 * updaters
 }
 
@@ -174,9 +176,8 @@ test "a long transaction isn't starved by a stream of short ones" {
   short = "again: begin r1, again\nload r2, [0]\nstore r2, [0]\ncommit\njump again"
   read = each("load", "peek")
   long = "work 100\nagain: begin r1, again\n{read} r2, [0]\nwork 1000\nstore r2, [0]\ncommit\nhalt"
-  programs = [short, short, short, long].map(source => assembler.assemble(source))
-  var emulated = Machine.new(programs, 4, Config { transfer_cycles: each(0, 30), max_cycles: 3000 })
-  emulated.run()
+  config = Config { transfer_cycles: each(0, 30), max_cycles: 3000 }
+  emulated = run_with([short, short, short, long], config)
   expect emulated.cores[3].tally.commits == 1
 }
 
@@ -184,8 +185,6 @@ test "polling a word starves a transaction that writes the same line, unless it 
   (read, polled, commits) = each(("load", 1, 0), ("load", 8, 1), ("peek", 0, 1), ("peek", 1, 1))
   writer = "again: begin r1, again\nstore r2, [0]\nwork 50\ncommit\nhalt"
   poller = "poll: {read} r2, [{polled}]\njump poll"
-  programs = [assembler.assemble(writer), assembler.assemble(poller)]
-  var emulated = Machine.new(programs, 2, Config { max_cycles: 3000 })
-  emulated.run()
+  emulated = run_with([writer, poller], Config { max_cycles: 3000 })
   expect emulated.cores[0].tally.commits == commits
 }
