@@ -220,7 +220,7 @@ test "a few cores do just what the model does" (seed: u64) {
   expect_same_run(seed, Int(seed % 6) + 1)
 }
 
-test "and when they queue for lines" (seed: u64) {
+test "a few cores that queue for lines do just what the model does" (seed: u64) {
   set_time_limit(120s)
 
   // Short transfers make ties, and the longest outlast the run.
@@ -228,7 +228,7 @@ test "and when they queue for lines" (seed: u64) {
   expect_same_run(seed, Int(seed % 7) + 2, transfers[seed / 7 % 9])
 }
 
-test "so do the most that a machine can have" {
+test "33 and 64 cores do just what the model does, with queues or without" {
   set_time_limit(120s)
   expect_same_run(each(u64(1), 2, 3), each(33, 64), each(0, 4))
 }

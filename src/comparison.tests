@@ -7,7 +7,7 @@ fn contender(name: Str, source: Str) -> Contender {
 }
 
 // The baseline takes 100 cycles for each core, and the challenger takes as many as its param says.
-fn plan_with(values: [u32], config: Config = Config {}) -> Plan {
+fn timed_plan(values: [u32], config: Config = Config {}) -> Plan {
   Plan {
     baseline: contender("a", "cores r2\nmul r2, r2, 100\nsub r2, r2, 3\nwork r2\nhalt"),
     challenger: contender("b", "param r1, 1\ndiv r2, r1, r1\nsub r1, r1, 3\nwork r1\nhalt"),
@@ -19,7 +19,7 @@ fn plan_with(values: [u32], config: Config = Config {}) -> Plan {
 }
 
 test "each cell is the baseline's cycles over the challenger's, and a tie is no win" {
-  comparison = compare(plan_with([50, 200]))
+  comparison = compare(timed_plan([50, 200]))
   expect comparison.is_complete()
   expect comparison.describe() == """
     Speedup of b over a. A * marks where it wins.
@@ -32,24 +32,24 @@ test "each cell is the baseline's cycles over the challenger's, and a tie is no 
 }
 
 test "a run that reaches the limit has no speedup" {
-  comparison = compare(plan_with([50], Config { max_cycles: 500 }))
+  comparison = compare(timed_plan([50], Config { max_cycles: 500 }))
   expect not comparison.is_complete()
   expect comparison.describe().ends_with("r1=50  *2.00x  *4.00x  unfinished\n")
 }
 
 test "the baseline and the challenger get the same cores, params and limit" {
-  plan = plan_with([50, 600], Config { max_cycles: 500 })
+  plan = timed_plan([50, 600], Config { max_cycles: 500 })
   swapped = compare(Plan { ..plan, baseline: plan.challenger, challenger: plan.baseline })
   expect swapped.describe().lines()[3..].map(line => line.words().list().join(" "))
     == ["r1=50 0.50x 0.25x unfinished", "r1=600 unfinished unfinished unfinished"]
 }
 
 test "a comparison is incomplete if only the challenger reaches the limit" {
-  expect not compare(plan_with([2000], Config { max_cycles: 1000 })).is_complete()
+  expect not compare(timed_plan([2000], Config { max_cycles: 1000 })).is_complete()
 }
 
 test "a fault names the run that it was in" {
-  expect compare(plan_with([50, 0])) fails RunFault {
+  expect compare(timed_plan([50, 0])) fails RunFault {
     name: "b",
     core_count: 1,
     setting: some(:param(1, 0)),
@@ -59,7 +59,7 @@ test "a fault names the run that it was in" {
 
 expect Times { baseline: 0, challenger: 0 }.speedup() == "-"
 
-fn plan_for(baseline: Str, challenger: Str) -> Plan {
+fn one_cell_plan(baseline: Str, challenger: Str) -> Plan {
   Plan {
     baseline: contender("a", baseline),
     challenger: contender("b", challenger),
@@ -71,7 +71,7 @@ fn plan_for(baseline: Str, challenger: Str) -> Plan {
 }
 
 test "the heading shows each control character of either name as its bytes, and no other" {
-  var compared = compare(plan_for("halt", "halt"))
+  var compared = compare(one_cell_plan("halt", "halt"))
   table_lines = compared.describe().lines()[1..].join("\n")
 
   // The second range has the line separator and the direction marks. In the last are the stand-ins
@@ -94,15 +94,16 @@ test "the heading shows each control character of either name as its bytes, and 
 
 test "every word is checked, and no register is" {
   address = each(0, 65_535)
-  expect compare(plan_for("set r1, 9\nstore r1, [{address}]\nhalt", "halt")).describe_difference()
+  expect compare(one_cell_plan("set r1, 9\nstore r1, [{address}]\nhalt", "halt"))
+      .describe_difference()
     == "with --cores 1: word {address} is 9 after a, but 0 after b"
-  expect compare(plan_for("set r1, 9\nstore r2, [{address}]\nhalt", "halt")).outcomes
+  expect compare(one_cell_plan("set r1, 9\nstore r2, [{address}]\nhalt", "halt")).outcomes
     is [:agrees(_)]
 }
 
 test "a cell isn't checked if either run is unfinished" {
   stuck = "set r1, 9\nstore r1, [5]\nspin: jump spin"
-  comparison = compare(each(plan_for(stuck, "halt"), plan_for("halt", stuck)))
+  comparison = compare(each(one_cell_plan(stuck, "halt"), one_cell_plan("halt", stuck)))
   expect comparison.outcomes == [:unfinished] and comparison.describe_difference() is none
 }
 
@@ -147,7 +148,7 @@ test "checking only replaces the speedups of the cells that differ, and names th
   (first, last) = (min(one_end.address, other_end.address), max(one_end.address, other_end.address))
   rows: List<u32> = [2, 0]
   plan = Plan {
-    ..plan_for(storing(a), storing(b)),
+    ..one_cell_plan(storing(a), storing(b)),
     core_counts: [2, 1],
     rows: rows.map(value => some(Setting.param(1, value))),
     checked: AddressRange { first, last },
@@ -206,7 +207,7 @@ test "the first fault in the table ends a comparison, whatever the later runs wo
   if first is some(:never_halts) { return }
 
   plan = Plan {
-    ..plan_with(fates.map(fate => fate.param)),
+    ..timed_plan(fates.map(fate => fate.param)),
     baseline: contender("a", "halt"),
     challenger: contender("b", fated),
     core_counts: [1],

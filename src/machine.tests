@@ -108,7 +108,7 @@ test "an older transaction's peek lets a younger writer go on, and both can comm
   expect machine.memory.words[8] == 7
 }
 
-test "but the writer can't commit while the older one relies on what it peeked at" {
+test "a younger writer can't commit while an older transaction relies on what it peeked at" {
   machine = run_with([once("", "work 100 | peek r1, [8] | work 500"), younger_writer()])
   expect machine.causes() == [0, 1] and machine.memory.words.all(word => word == 0)
   expect machine.cores[1].clock == 287 and machine.cores[1].tally.commits == 0

@@ -127,7 +127,7 @@ test "--check chooses the words that have to agree" with scenarios {
   })
 }
 
-test "--check refuses anything else" with scenarios {
+test "--check refuses all but none and a range of addresses" with scenarios {
   with_tool(() => {
     write_program("safe.bin", safe)
     write_program("racy.bin", racy)

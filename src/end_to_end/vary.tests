@@ -84,7 +84,7 @@ test "--vary takes just the values that an option does, and gives the same run" 
   })
 }
 
-test "--vary refuses any other name, or a bad value, before anything runs" with scenarios {
+test "--vary refuses an unknown name, or a bad value, before anything runs" with scenarios {
   with_tool(() => {
     write_program("add.bin", adder)
     write_program("tx.bin", retrier)
