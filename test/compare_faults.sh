@@ -1,6 +1,7 @@
 #!/bin/sh
 # Tests on real threads that compare reports a fault without waiting for the runs after it.
 set -eu
+. "$(dirname "$0")/helpers.sh"
 
 # With r1=0 it faults, once the other runs have had time to start. Otherwise it never halts.
 cat > p.s <<'END'
@@ -13,9 +14,7 @@ END
 "$PROGRAM" asm p.s -o p.bin
 
 # The default limit would end the later runs by itself, and hide a wait for them.
-code=0
-timeout 30 "$PROGRAM" compare p.bin p.bin --cores 1 --vary r1=0,1,2,3,4 \
-  --max-cycles 1000000000000000 > out 2> err || code=$?
-[ "$code" = 1 ] || { echo "expected exit code 1, but got $code: $(cat err)"; exit 1; }
+expect_exit 1 timeout 30 "$PROGRAM" compare p.bin p.bin --cores 1 --vary r1=0,1,2,3,4 \
+  --max-cycles 1000000000000000
 [ ! -s out ]
-grep -qF 'p.bin with --cores 1 --set r1=0: core 0, cycle 10000001, instruction 3' err
+expect_text err 'p.bin with --cores 1 --set r1=0: core 0, cycle 10000001, instruction 3'

@@ -1,8 +1,7 @@
 #!/bin/sh
 # Runs the built program, $PROGRAM, at each of its limits.
 set -eu
-
-expect_line() { grep -qE -- "^$1\$" out || { echo "expected '$1' in: $(head -40 out)"; exit 1; }; }
+. "$(dirname "$0")/helpers.sh"
 
 # The longest program, on the most cores. Its listing assembles to the same bytes.
 { yes 'add r1, r1, 1' | head -n 65535; echo halt; } > long.s
@@ -11,7 +10,7 @@ expect_line() { grep -qE -- "^$1\$" out || { echo "expected '$1' in: $(head -40 
 "$PROGRAM" asm listed.s -o listed.bin
 cmp long.bin listed.bin
 "$PROGRAM" run long.bin --cores 64 > out
-expect_line '64 cores halted after 65,535 cycles.'
+expect_line out '64 cores halted after 65,535 cycles.'
 
 # A label isn't an instruction, so one more of those still fits.
 { cat long.s; echo end:; } > labeled.s
@@ -24,8 +23,8 @@ tr '\n' '\r' < listed.s > returns.s
 cmp long.bin returns.bin
 
 echo halt >> long.s
-if "$PROGRAM" asm long.s -o too-long.bin 2> out; then exit 1; fi
-expect_line 'htm: long.s:65537: a program can have at most 65536 instructions'
+expect_exit 1 "$PROGRAM" asm long.s -o too-long.bin
+expect_line err 'htm: long.s:65537: a program can have at most 65536 instructions'
 
 # Every core adds 1 to every word of memory, in transactions that fill the largest tables. Nothing
 # falls back on a lock, so this only ends because the oldest always survives.
@@ -44,7 +43,7 @@ END
 "$PROGRAM" asm sweep.s -o sweep.bin
 "$PROGRAM" run sweep.bin --cores 64 --line-words 1 --read-entries 64 --write-entries 64 \
   --top 65536 --dump > out
-expect_line 'commits +65,536'
+expect_line out 'commits +65,536'
 [ "$(grep -c '^\[[0-9]*\] 64$' out)" = 65536 ]
 
 # This leaves the same in every word but the very last.
@@ -52,28 +51,22 @@ printf 'next: set r2, 1\nxadd r2, [r1]\nadd r1, r1, 1\njlt r1, 65535, next\nhalt
 "$PROGRAM" asm short.s -o short.bin
 options='--cores 64 --line-words 1 --read-entries 64 --write-entries 64'
 "$PROGRAM" compare sweep.bin short.bin $options --check 0-65534 > out
-expect_line 'speedup +\*?[0-9.]+x'
-code=0
-"$PROGRAM" compare sweep.bin short.bin $options > out 2>&1 || code=$?
-[ "$code" = 4 ]
-expect_line 'speedup +differs'
-expect_line 'htm: with --cores 64: word 65535 is 64 after sweep.bin, but 0 after short.bin'
+expect_line out 'speedup +\*?[0-9.]+x'
+expect_exit 4 "$PROGRAM" compare sweep.bin short.bin $options
+expect_line out 'speedup +differs'
+expect_line err 'htm: with --cores 64: word 65535 is 64 after sweep.bin, but 0 after short.bin'
 
 # A core that waits for a lock that's never released is stopped by the default limit.
 printf 'take: pause 10\nset r1, 1\nswap r1, [0]\njne r1, 0, take\nhalt\n' > stuck.s
 "$PROGRAM" asm stuck.s -o stuck.bin
-code=0
-"$PROGRAM" run stuck.bin --cores 2 > out 2> err || code=$?
-[ "$code" = 3 ]
-expect_line '2 cores stopped unfinished after 1,000,000,00[0-9] cycles.'
+expect_exit 3 "$PROGRAM" run stuck.bin --cores 2
+expect_line out '2 cores stopped unfinished after 1,000,000,00[0-9] cycles.'
 
 # A program that never halts stops at the end of the clock, and nothing overflows.
 printf 'again: pause 0xffffffff\njump again\n' > forever.s
 "$PROGRAM" asm forever.s -o forever.bin
-code=0
-"$PROGRAM" run forever.bin --cores 64 --max-cycles 1000000000000000 > out 2> err || code=$?
-[ "$code" = 3 ]
-expect_line 'paused +64,000,[0-9,]+ +100.0%'
+expect_exit 3 "$PROGRAM" run forever.bin --cores 64 --max-cycles 1000000000000000
+expect_line out 'paused +64,000,[0-9,]+ +100.0%'
 
 # Every core but the first queues for every line, since each is quicker than the one ahead of it.
 cat > queue.s <<'END'
@@ -90,25 +83,23 @@ END
 "$PROGRAM" asm queue.s -o queue.bin
 slowest='--cores 64 --line-words 1 --max-cycles 1000000000000000'
 "$PROGRAM" run queue.bin $slowest --transfer-cycles 4294967295 --top 65536 --dump > out
-expect_line '0-0 +63 +270,582,939,585 +8,658,654,066,720'
+expect_line out '0-0 +63 +270,582,939,585 +8,658,654,066,720'
 [ "$(grep -cE '^[0-9]+-[0-9]+ +63 ' out)" = 65536 ]
 [ "$(grep -c '^\[[0-9]*\] 64$' out)" = 65536 ]
 "$PROGRAM" compare queue.bin queue.bin $slowest --vary transfer-cycles=0,4294967295 > out
-expect_line 'transfer-cycles=4294967295 +1.00x'
+expect_line out 'transfer-cycles=4294967295 +1.00x'
 
 # The cores queue for one line until the end of the clock, and the long waits take no time.
 printf 'again: xadd r1, [0]\npause 0xffffffff\njump again\n' > crowd.s
 "$PROGRAM" asm crowd.s -o crowd.bin
-code=0
-timeout 30 "$PROGRAM" run crowd.bin $slowest --transfer-cycles 4294967295 > out 2> err || code=$?
-[ "$code" = 3 ]
-expect_line 'queued +62,99[0-9](,[0-9]{3}){4} +98.4%'
+expect_exit 3 timeout 30 "$PROGRAM" run crowd.bin $slowest --transfer-cycles 4294967295
+expect_line out 'queued +62,99[0-9](,[0-9]{3}){4} +98.4%'
 
 # The sweep again, with a peek for each load. It still ends, and loses no update.
 sed 's/load/peek/' sweep.s > peek.s
 "$PROGRAM" asm peek.s -o peek.bin
 "$PROGRAM" run peek.bin $options --dump > out
-expect_line 'commits +65,536'
+expect_line out 'commits +65,536'
 [ "$(grep -c '^\[[0-9]*\] 64$' out)" = 65536 ]
 
 # One core sweeps while 63 poll a word of each of its transactions, and none of them aborts it.
@@ -121,5 +112,5 @@ next:   peek r2, [r1]
 END
 "$PROGRAM" asm watch.s -o watch.bin
 "$PROGRAM" run sweep.bin $(yes watch.bin | head -n 63) $options --miss-cycles 2 > out
-expect_line 'commits +1,024'
-expect_line 'aborts +0'
+expect_line out 'commits +1,024'
+expect_line out 'aborts +0'
