@@ -38,8 +38,14 @@ data Difference { address: Address, baseline: u32, challenger: u32 }
 
 type Outcome = unfinished | differs(Difference) | agrees(Times)
 
-pub type Comparison { plan: Plan, cells: List<Cell>, outcomes: List<Outcome> }
-  claim @outcomes.size == @cells.size
+// One place in the table, with what its two runs are given.
+data Place { row: Size, column: Size, setting: Setting?, core_count: CoreCount }
+
+data Cell { place: Place, outcome: Outcome }
+
+pub type Comparison { plan: Plan, cells: List<Cell> }  // The cells go row by row.
+
+fn Place.comes_before(self, other: Place) -> Bool { (@row, @column) < (other.row, other.column) }
 
 // A fault in one of the runs, with what it takes to repeat that run.
 pub data RunFault { name: Text, core_count: CoreCount, setting: Setting?, fault: Fault }
@@ -69,48 +75,47 @@ fn Setting.label(self) -> Text {
 
 // The fault in the earliest cell so far, which the threads share. Earlier cells don't stop for it,
 // so the one that's left at the end doesn't depend on which thread was quicker.
-type FirstFault { found: (Size, RunFault)? = none }
+type FirstFault { found: (Place, RunFault)? = none }
 
 locked port Faults = FirstFault { record, is_wanted, first }
 
-fn FirstFault.record(edit self, cell: Size, take fault: RunFault) {
-  if @is_wanted(cell) { @found = (cell, fault) }
+fn FirstFault.record(edit self, place: Place, take fault: RunFault) {
+  if @is_wanted(place) { @found = (place, fault) }
 }
 
 // Returns false once this cell or an earlier one has had a fault.
-fn FirstFault.is_wanted(self, cell: Size) -> Bool {
-  if @found is some((faulted, _)) { cell < faulted } else { true }
+fn FirstFault.is_wanted(self, place: Place) -> Bool {
+  if @found is some((faulted, _)) { place.comes_before(faulted) } else { true }
 }
 
 fn FirstFault.first(self) -> RunFault? { @found.map(((_, fault)) => fault) }
 
-// One place in the table. They're numbered row by row.
-data Cell { number: Size, setting: Setting?, core_count: CoreCount }
-
 // The runs are independent, so they're spread over the host's threads. Fails with the first
 // RunFault in the table's order.
 pub fn compare(take plan: Plan) -> Comparison {
-  var cells = List<Cell>()
-  for setting in plan.rows {
-    for core_count in plan.core_counts {
-      cells.push(Cell { number: cells.size, setting, core_count })
+  var places = List<Place>()
+  for row, setting in plan.rows {
+    for column, core_count in plan.core_counts {
+      places.push(Place { row, column, setting, core_count })
     }
   }
 
   with Faults = FirstFault {} {
     // A cell is judged at once, so that a large table doesn't keep every run's memory.
-    outcomes = cores.map(cells, cell => {
-      judge(run(plan.baseline, cell, plan), run(plan.challenger, cell, plan), plan.checked)
+    cells = cores.map(places, place => {
+      baseline = run(plan.baseline, place, plan)
+      challenger = run(plan.challenger, place, plan)
+      Cell { place, outcome: judge(baseline, challenger, plan.checked) }
     })
 
     if Faults.first() is some(fault) { fail fault }
-    Comparison { plan, cells, outcomes }
+    Comparison { plan, cells }
   }
 }
 
 // Returns the machine as the run left it. A fault cuts the run short, but then no table is printed.
-fn run(contender: Contender, cell: Cell, plan: Plan) -> Machine {
-  Cell { number, setting, core_count } = cell
+fn run(contender: Contender, place: Place, plan: Plan) -> Machine {
+  (setting, core_count) = (place.setting, place.core_count)
   var adjusted = copy contender.program, config = plan.config
   match setting {
     some(:param(register, value)) => adjusted.set_param(register, value)
@@ -121,9 +126,9 @@ fn run(contender: Contender, cell: Cell, plan: Plan) -> Machine {
   }
 
   var emulated = Machine.new([adjusted], core_count, config)
-  while Faults.is_wanted(number) {
+  while Faults.is_wanted(place) {
     goes_on = emulated.take_turns(plan.turns_per_check) catch fault {
-      Faults.record(number, RunFault { name: contender.name, core_count, setting, fault })
+      Faults.record(place, RunFault { name: contender.name, core_count, setting, fault })
       return emulated
     }
 
@@ -160,27 +165,30 @@ fn judge(baseline: Machine, challenger: Machine, checked: AddressRange?) -> Outc
   if not baseline.has_halted() or not challenger.has_halted() { return :unfinished }
   if checked is some(range) {
     for address in range.first..=range.last {
-      (before, after) = (baseline.memory.words[address], challenger.memory.words[address])
-      if before != after {
-        return :differs(Difference { address, baseline: before, challenger: after })
+      word = Difference {
+        address,
+        baseline: baseline.memory.words[address],
+        challenger: challenger.memory.words[address],
       }
+
+      if word.baseline != word.challenger { return :differs(word) }
     }
   }
 
   :agrees(Times { baseline: baseline.elapsed(), challenger: challenger.elapsed() })
 }
 
-pub fn Comparison.is_complete(self) -> Bool { @outcomes.all(each => each is not :unfinished) }
+pub fn Comparison.is_complete(self) -> Bool { @cells.all(cell => cell.outcome is not :unfinished) }
 
-fn Comparison.first_difference(self) -> (Cell, Difference)? {
-  claim match @outcomes.find_where(each => each is :differs(_)) {
-    some(at) =>
-      result is some((cell, word)) and cell == @cells[at] and @outcomes[at] == :differs(word)
+fn Comparison.first_difference(self) -> (Place, Difference)? {
+  claim match @cells.find_where(cell => cell.outcome is :differs(_)) {
+    some(at) => result is some((place, word))
+      and @cells[at] == Cell { place, outcome: :differs(word) }
     none => result is none
   }
 
-  for at, outcome in @outcomes {
-    if outcome is :differs(difference) { return (@cells[at], difference) }
+  for cell in @cells {
+    if cell.outcome is :differs(word) { return (cell.place, word) }
   }
 
   none
@@ -188,18 +196,18 @@ fn Comparison.first_difference(self) -> (Cell, Difference)? {
 
 // Returns none if no cell differs.
 pub fn Comparison.describe_difference(self) -> Text? {
-  (cell, word) = try @first_difference()
-  before = "{word.baseline} after {@plan.baseline.name}"
-  after = "{word.challenger} after {@plan.challenger.name}"
-  "with {run_options(cell.core_count, cell.setting)}: word {word.address} is {before}, but {after}"
+  (place, word) = try @first_difference()
+  options = run_options(place.core_count, place.setting)
+  baseline = "{word.baseline} after {@plan.baseline.name}"
+  challenger = "{word.challenger} after {@plan.challenger.name}"
+  "with {options}: word {word.address} is {baseline}, but {challenger}"
 }
 
 pub fn Comparison.describe(self) -> Text {
-  width = @plan.core_counts.size
   var rows: List<List<Text>> = [["cores"] + @plan.core_counts.map(count => "{count}")]
-  for at, setting in @plan.rows {
-    label = setting.map(given => given.label()) else "speedup"
-    rows.push([label] + @outcomes[at * width..(at + 1) * width].map(each => each.label()))
+  for cells in @cells.chunks_by(cell => cell.place.row) {
+    label = cells[0].place.setting.map(given => given.label()) else "speedup"
+    rows.push([label] + cells.map(cell => cell.outcome.label()))
   }
 
   "{@plan.heading()}\n\n{report.columns(rows)}"
@@ -249,7 +257,6 @@ fn Outcome.label(self) -> Text {
 }
 
 fn Times.speedup(self) -> Text {
-  (before, after) = (@baseline, @challenger)
-  ratio = if after == 0 { "-" } else { "{(F64(before) / F64(after)).to_fixed(2)}x" }
-  if after < before { "*{ratio}" } else { ratio }
+  ratio = if @challenger == 0 { "-" } else { "{(F64(@baseline) / F64(@challenger)).to_fixed(2)}x" }
+  if @challenger < @baseline { "*{ratio}" } else { ratio }
 }

@@ -2,6 +2,8 @@ import ./assembler
 
 const all_memory = AddressRange { first: 0, last: 65_535 }
 
+fn Comparison.outcomes(self) -> List<Outcome> { @cells.map(cell => cell.outcome) }
+
 fn contender(name: Str, source: Str) -> Contender {
   Contender { name, program: assembler.assemble(source) }
 }
@@ -29,6 +31,11 @@ test "each cell is the baseline's cycles over the challenger's, and a tie is no 
     r1=200   0.50x   1.00x   *4.00x
 
     """
+}
+
+test "a value that's given twice has two rows" {
+  expect compare(timed_plan([50, 50])).describe().lines()[3..]
+    == ["r1=50  *2.00x  *4.00x  *16.00x", "r1=50  *2.00x  *4.00x  *16.00x"]
 }
 
 test "a run that reaches the limit has no speedup" {
@@ -97,14 +104,14 @@ test "every word is checked, and no register is" {
   expect compare(one_cell_plan("set r1, 9\nstore r1, [{address}]\nhalt", "halt"))
       .describe_difference()
     == "with --cores 1: word {address} is 9 after a, but 0 after b"
-  expect compare(one_cell_plan("set r1, 9\nstore r2, [{address}]\nhalt", "halt")).outcomes
+  expect compare(one_cell_plan("set r1, 9\nstore r2, [{address}]\nhalt", "halt")).outcomes()
     is [:agrees(_)]
 }
 
 test "a cell isn't checked if either run is unfinished" {
   stuck = "set r1, 9\nstore r1, [5]\nspin: jump spin"
   comparison = compare(each(one_cell_plan(stuck, "halt"), one_cell_plan("halt", stuck)))
-  expect comparison.outcomes == [:unfinished] and comparison.describe_difference() is none
+  expect comparison.outcomes() == [:unfinished] and comparison.describe_difference() is none
 }
 
 // A few addresses, so that stores and the ends of a range often meet.
@@ -155,17 +162,17 @@ test "checking only replaces the speedups of the cells that differ, and names th
   }
 
   unchecked = compare(Plan { ..plan, checked: none })
-  expect unchecked.outcomes.all(each => each is :agrees(_))
+  expect unchecked.outcomes().all(each => each is :agrees(_))
 
   var expected = unchecked.describe().lines()[3..].map(line => line.words().map(word => Text(word)))
   var messages = List<Text>()
   for y, row in rows {
     for x, count in plan.core_counts {
       for spot in Spot.all {
-        (before, after) = (left_by(a, spot, row, count), left_by(b, spot, row, count))
-        if before == after or spot.address < first or spot.address > last { continue }
+        (by_a, by_b) = (left_by(a, spot, row, count), left_by(b, spot, row, count))
+        if by_a == by_b or spot.address < first or spot.address > last { continue }
         expected[y][x + 1] = "differs"
-        word = "word {spot.address} is {before} after a, but {after} after b"
+        word = "word {spot.address} is {by_a} after a, but {by_b} after b"
         messages.push("with --cores {count} --set r1={row}: {word}")
       }
     }
