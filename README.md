@@ -358,7 +358,7 @@ src/machine/, where rules.stet has each rule by name. Below, N is `--transfer-cy
 
 It's also proved that an instruction's bytes read back as that instruction.
 
-Of `compare`, it's proved how a cell is judged from its two runs (`judge` in src/comparison.stet). It's
+Of `compare`, it's proved how a cell is judged from its two runs (`judge` in src/comparison/judging.stet). It's
 unfinished exactly when a run didn't halt. Otherwise it differs exactly when the runs left different
 values in a checked word, and then the lowest such word is found, with both values. If it doesn't
 differ, it's given the runs' own cycles. The cell that's picked for the message is the first in the
