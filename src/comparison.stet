@@ -6,7 +6,7 @@ import cores
 import ./core_set { CoreCount }
 import ./escaping { escape_controls, has_no_controls }
 import ./isa { Register }
-import ./knob { Knob }
+import ./knob { Adjustment }
 import ./machine { Config, Fault, Machine }
 import ./memory { Address }
 import ./program { Program }
@@ -17,8 +17,8 @@ const default_turns_per_check = 4096
 
 pub data Contender { name: Text, program: Program }
 
-// The value that one row of the table gives to a param, or to an option that accepts it.
-pub type Setting = param(register: Register, value: u32) | hardware(knob: Knob, value: Int)
+// The value that one row of the table gives to a param, or to an option for the hardware.
+pub type Setting = param(register: Register, value: u32) | hardware(Adjustment)
 
 // Both ends are included.
 pub data AddressRange { first: Address, last: Address } where first <= last

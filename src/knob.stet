@@ -11,17 +11,34 @@ pub table Knob    | option: Str {
   write_entries   | "write-entries"
 }
 
-// Returns the config with this option changed, or none if the option would refuse the value.
-pub fn Knob.apply(self, config: Config, value: Int) -> Config? {
-  var changed = config
+fn Knob.accepts(self, value: Int) -> Bool {
   match self {
-    :transfer_cycles => changed.transfer_cycles = try TransferDelay.of(value)
-    :miss_cycles => changed.miss_cycles = try Delay.of(value)
-    :abort_cycles => changed.abort_cycles = try Delay.of(value)
-    :line_words => changed.geometry.line_words = try LineWords.of(value)
-    :read_entries => changed.geometry.read_entries = try TableSize.of(value)
-    :write_entries => changed.geometry.write_entries = try TableSize.of(value)
+    :transfer_cycles => TransferDelay.of(value) is not none
+    :miss_cycles | :abort_cycles => Delay.of(value) is not none
+    :line_words => LineWords.of(value) is not none
+    :read_entries | :write_entries => TableSize.of(value) is not none
   }
+}
 
-  changed
+// An option, and a value that it accepts.
+pub type Adjustment { pub readonly knob: Knob, pub readonly value: Int } where knob.accepts(value)
+
+// Returns none if the option would refuse the value.
+pub fn Knob.adjusted_to(self, value: Int) -> Adjustment? {
+  claim never panics
+
+  if @accepts(value) { Adjustment { knob: self, value } } else { none }
+}
+
+pub fn Adjustment.apply(self, edit config: Config) {
+  claim never panics
+
+  match @knob {
+    :transfer_cycles => config.transfer_cycles = @value
+    :miss_cycles => config.miss_cycles = @value
+    :abort_cycles => config.abort_cycles = @value
+    :line_words => config.geometry.line_words = @value
+    :read_entries => config.geometry.read_entries = @value
+    :write_entries => config.geometry.write_entries = @value
+  }
 }

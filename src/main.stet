@@ -160,7 +160,7 @@ fn compare_programs(
   programs = read_programs([baseline, challenger], options.set)
   var rows: List<Setting?> = [none]
   if options.vary is some((name, values)) {
-    rows = values.split(',').map(text => some(parse_setting(name, text, programs, config)))
+    rows = values.split(',').map(text => some(parse_setting(name, text, programs)))
   }
 
   compared = comparison.compare(comparison.Plan {
@@ -180,7 +180,7 @@ fn compare_programs(
 }
 
 // Reads one of the values of --vary.
-fn parse_setting(name: Str, text: Str, programs: [Program], config: Config) -> Setting {
+fn parse_setting(name: Str, text: Str, programs: [Program]) -> Setting {
   if isa.parse_register(name) is not none {
     return :param(param_register(programs, name), param_value(text))
   }
@@ -190,8 +190,8 @@ fn parse_setting(name: Str, text: Str, programs: [Program], config: Config) -> S
     fail Failure.bad_usage("'{name}' isn't a register from r0 to r15, or one of {options}")
   }
 
-  if text.to_int() is some(value) and knob.apply(config, value) is not none {
-    return :hardware(knob, value)
+  if text.to_int() is some(value) and knob.adjusted_to(value) is some(adjustment) {
+    return :hardware(adjustment)
   }
 
   fail Failure.bad_usage("'{text}' isn't a value that --{name} takes (see --help)")

@@ -47,16 +47,14 @@ pub fn compare(take plan: Plan) -> Comparison {
 // Returns the machine as the run left it. A fault cuts the run short, but then no table is printed.
 fn run(contender: Contender, place: Place, plan: Plan) -> Machine {
   (setting, core_count) = (place.setting, place.core_count)
-  var adjusted = copy contender.program, config = plan.config
+  var program = copy contender.program, config = plan.config
   match setting {
-    some(:param(register, value)) => adjusted.set_param(register, value)
-    some(:hardware(knob, value)) => {
-      config = knob.apply(config, value) else panic("a row's option accepts its value")
-    }
+    some(:param(register, value)) => program.set_param(register, value)
+    some(:hardware(adjustment)) => adjustment.apply(edit config)
     none => {}
   }
 
-  var emulated = Machine.new([adjusted], core_count, config)
+  var emulated = Machine.new([program], core_count, config)
   while Faults.is_wanted(place) {
     goes_on = emulated.take_turns(plan.turns_per_check) catch fault {
       Faults.record(place, RunFault { name: contender.name, core_count, setting, fault })

@@ -21,7 +21,7 @@ fn Plan.heading(self) -> Text {
 fn Setting.label(self) -> Text {
   match self {
     :param(register, value) => "r{register}={value}"
-    :hardware(knob, value) => "{knob.option}={value}"
+    :hardware(Adjustment { knob, value }) => "{knob.option}={value}"
   }
 }
 
@@ -59,6 +59,6 @@ fn run_options(core_count: CoreCount, setting: Setting?) -> Text {
   given = setting else return options
   match given {
     :param(_, _) => "{options} --set {given.label()}"
-    :hardware(knob, value) => "{options} --{knob.option} {value}"
+    :hardware(Adjustment { knob, value }) => "{options} --{knob.option} {value}"
   }
 }
