@@ -218,6 +218,7 @@ test "the first fault in the table ends a comparison, whatever the later runs wo
     baseline: contender("a", "halt"),
     challenger: contender("b", fated),
     core_counts: [1],
+    config: Config { max_cycles: machine.end_of_time },  // A lower limit could hide a wait.
     turns_per_check: 4,
   }
 

@@ -17,6 +17,10 @@ pub const end_of_time = 1_000_000_000_000_000
 
 pub const default_miss_cycles = 30
 pub const default_abort_cycles = 20
+pub const default_transfer_cycles = 0
+
+// A stuck program has to end with a report, even if nobody thought to give it a limit.
+pub const default_max_cycles = 1_000_000_000
 
 pub type Delay = Int where 1 <= it <= 0xffff_ffff
 pub type TransferDelay = Int where 0 <= it <= 0xffff_ffff
@@ -26,8 +30,9 @@ pub data Config {
   geometry: Geometry = Geometry {},
   miss_cycles: Delay = default_miss_cycles,
   abort_cycles: Delay = default_abort_cycles,
-  transfer_cycles: TransferDelay = 0,    // A miss keeps its line busy for this long.
-  max_cycles: CycleLimit = end_of_time,  // From this cycle on, nothing that takes time starts.
+  // A miss keeps its line busy for this long.
+  transfer_cycles: TransferDelay = default_transfer_cycles,
+  max_cycles: CycleLimit = default_max_cycles,  // From then on, nothing that takes time starts.
 }
 
 // The aborts that were charged to one address or one cause, and the cycles that they wasted.

@@ -264,7 +264,7 @@ test "the limit on cycles ends a wait, with the access not made" {
 }
 
 test "a wait takes a few turns, however long it is and however many are ahead" {
-  config = Config { transfer_cycles: each(1, 0xffff_ffff) }
+  config = Config { transfer_cycles: each(1, 0xffff_ffff), max_cycles: end_of_time }
   var machine = machine_with(["store r1, [0] | halt"], config, core_count: 64)
   expect not machine.take_turns(4 * 64)
   expect machine.has_halted() and machine.elapsed() == 63 * config.transfer_cycles + 30

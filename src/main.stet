@@ -12,9 +12,6 @@ import ./memory { Address, Geometry, LineWords, TableSize }
 import ./program { Program }
 import ./report
 
-// A stuck program has to end with a report, even if nobody thought to give it a limit.
-const default_max_cycles = 1_000_000_000
-
 // Emulates a multiprocessor with hardware transactions.
 type Command =
   // run byte programs, which are dealt to the cores in turn
@@ -29,9 +26,10 @@ type Files = List<cli.File> where it.size > 0
 data RunOptions {
   cores: CoreCount?,        // how many cores, by default one for each program
   set: List<(Text, Text)>,  // give a value to the param instruction for a register
-  top: Size = 10,           // how many addresses to list, and how many lines that cores waited for
-  per_core: Bool,           // also list what each core did
-  dump: Bool,               // also list the final registers and memory
+  // how many addresses to list, and how many lines that cores waited for
+  top: Size = report.default_top,
+  per_core: Bool,  // also list what each core did
+  dump: Bool,      // also list the final registers and memory
 }
 
 data CompareOptions {
@@ -49,8 +47,9 @@ data Hardware {
   write_entries: TableSize = memory.default_write_entries,  // words that a transaction can write
   miss_cycles: Delay = machine.default_miss_cycles,         // cycles for a cache miss
   abort_cycles: Delay = machine.default_abort_cycles,       // cycles for a rollback
-  transfer_cycles: TransferDelay = 0,                       // cycles a miss keeps its line busy
-  max_cycles: CycleLimit = default_max_cycles,              // stop after this many cycles
+  // cycles a miss keeps its line busy
+  transfer_cycles: TransferDelay = machine.default_transfer_cycles,
+  max_cycles: CycleLimit = machine.default_max_cycles,  // stop after this many cycles
 }
 
 data AsmOptions {

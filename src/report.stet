@@ -3,7 +3,9 @@ import unicode
 import ./core { Cause, Tally }
 import ./machine { Blame, Machine }
 
-pub data Detail { top: Size = 10, per_core: Bool = false, dump: Bool = false }
+pub const default_top = 10
+
+pub data Detail { top: Size = default_top, per_core: Bool = false, dump: Bool = false }
 
 pub fn describe(machine: Machine, detail: Detail) -> Text {
   var sections: List<Text> = [headline(machine), outcomes(machine), cycles(machine)]
