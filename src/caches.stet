@@ -2,6 +2,7 @@
 // is always in memory.stet. A cache never runs out of room.
 import ./core_set { CoreId, CoreSet, has, only }
 import ./isa { Access }
+import ./memory { LineId }
 
 pub type Caches { holders: List<CoreSet> }
 
@@ -9,26 +10,26 @@ pub fn Caches.new(line_count: Size) -> Caches {
   Caches { holders: List.filled(line_count, u64(0)) }
 }
 
-pub spec fn Caches.holders_of(self, line: u16) -> CoreSet? { @holders.get(line) }
+pub spec fn Caches.holders_of(self, line: LineId) -> CoreSet? { @holders.get(line) }
 
 // Whether a read finds no copy of the line, or a write finds that it hasn't the only one.
-pub spec fn Caches.would_miss(self, core: CoreId, line: u16, writes: Bool) -> Bool {
+pub spec fn Caches.would_miss(self, core: CoreId, line: LineId, writes: Bool) -> Bool {
   @holders_of(line) is some(holders)
     and if writes { holders != only(core) } else { not has(holders, core) }
 }
 
 // A read needs a copy of the line, and a write needs the only one.
-pub inline fn Caches.hits(self, core: CoreId, line: u16, access: Access) -> Bool {
+pub inline fn Caches.hits(self, core: CoreId, line: LineId, access: Access) -> Bool {
   claim result == not @would_miss(core, line, access is :write)
 
   @holders_after(core, line, access) == @holders[line]
 }
 
 // Gives the core the copy that it needs, and returns true for a hit.
-pub inline fn Caches.fetch(edit self, core: CoreId, line: u16, access: Access) -> Bool {
+pub inline fn Caches.fetch(edit self, core: CoreId, line: LineId, access: Access) -> Bool {
   // The line's holders change exactly when it misses, so that's how claims can tell a miss.
   claim result == (old self).hits(core, line, access)
-  claim every each: u16 {
+  claim every each: LineId {
     (@holders_of(each) != (old self).holders_of(each)) == (each == line and not result)
   }
 
@@ -37,7 +38,7 @@ pub inline fn Caches.fetch(edit self, core: CoreId, line: u16, access: Access) -
   is_hit
 }
 
-inline fn Caches.holders_after(self, core: CoreId, line: u16, access: Access) -> CoreSet {
+inline fn Caches.holders_after(self, core: CoreId, line: LineId, access: Access) -> CoreSet {
   match access {
     :read | :peek => @holders[line] | only(core)
     :write => only(core)

@@ -18,7 +18,7 @@ pub inline fn members(cores: CoreSet) -> Members { Members { unvisited: cores } 
 pub Members is Iterator {
   fn next(edit self) -> CoreId? {
     claim if result is some(core) {
-      has(old @unvisited, core) and every each in 0..64 {
+      has(old @unvisited, core) and every each in 0..max_cores {
         has(@unvisited, each) == (has(old @unvisited, each) and each != core)
       }
     } else {

@@ -7,7 +7,7 @@ import ./caches { Caches }
 import ./core { Cause, Core }
 import ./core_set { CoreCount, CoreId, CoreSet, has }
 import ./isa { Access, Instruction }
-import ./memory { Address, Geometry, Memory }
+import ./memory { Address, Geometry, LineId, Memory }
 import ./program { Program }
 import ./queues { Queues, Wait }
 import ./schedule { Schedule, Turn }

@@ -12,6 +12,7 @@ pub const default_read_entries = 16
 pub const default_write_entries = 8
 
 pub type Address = u16  // An address names a 32-bit word.
+pub type LineId = u16   // The lines are numbered from 0, in the order of their addresses.
 
 pub type LineWords = Int
   where it is 1 | 2 | 4 | 8 | 16 | 32 | 64, "has to be 1, 2, 4, 8, 16, 32 or 64"
@@ -28,7 +29,7 @@ pub data Geometry {
 
 pub data Write { address: Address, value: u32 }
 
-data Tables { lines_read: List<u16> = [], writes: List<Write> = [] }
+data Tables { lines_read: List<LineId> = [], writes: List<Write> = [] }
 data Line { readers: CoreSet = 0, writers: CoreSet = 0 }
 
 spec fn writes_to(writes: [Write], line: Int, line_shift: LineShift) -> Bool {
@@ -48,7 +49,7 @@ pub type Memory {
   // Each line's readers and writers are just the cores that have it in their tables.
   claim every at, line in @lines {
     every core in 0..core_set.max_cores {
-      has(line.readers, core) == (core < @tables.size and @tables[core].lines_read.has(u16(at)))
+      has(line.readers, core) == (core < @tables.size and @tables[core].lines_read.has(LineId(at)))
     }
   }
 
@@ -101,7 +102,7 @@ pub fn Memory.new(geometry: Geometry, core_count: CoreCount) -> Memory {
 
 pub fn Memory.line_count(self) -> Size { @lines.size }
 
-pub inline fn Memory.line_of(self, address: Address) -> u16 {
+pub inline fn Memory.line_of(self, address: Address) -> LineId {
   claim result == address / @geometry.line_words
 
   address >> @line_shift
@@ -326,7 +327,7 @@ pub fn Memory.discard(edit self, core: CoreId) {
     invariant every at, was in old @lines {
       @lines[at].writers == was.writers
         and @lines[at].readers
-          == if @tables[core].lines_read[..done].has(u16(at)) {
+          == if @tables[core].lines_read[..done].has(LineId(at)) {
             was.readers & ~only(core)
           } else {
             was.readers

@@ -1,9 +1,10 @@
 // The cores that are waiting to miss on each line. A miss keeps its line busy for a while, and the
 // cores that would miss on it meanwhile go one at a time, in order of arrival.
 import ./core_set { CoreId, CoreSet, has, max_cores, only }
+import ./memory { LineId }
 
 // A core's place in a queue.
-pub data Wait { line: u16, since: Int }
+pub data Wait { line: LineId, since: Int }
 
 // The waits for one line that have ended, and lasted at least a cycle.
 pub data Waited { waits: Int = 0, longest: Int = 0, cycles: Int = 0 }
@@ -15,7 +16,7 @@ data Line { free_at: Int = 0, waiters: CoreSet = 0, first: CoreId? = none }
 pub type Queues {
   lines: List<Line>,
   pub readonly waits: Waits = [none; max_cores],
-  pub readonly by_line: Map<u16, Waited> = Map(),
+  pub readonly by_line: Map<LineId, Waited> = Map(),
 }
   // Each line's waiters are just the cores that are waiting for it, and it knows which is first.
   claim every at, line in @lines {
@@ -44,15 +45,15 @@ spec fn is_first_of(waits: Waits, waiters: CoreSet, first: CoreId?) -> Bool {
   }
 }
 
-pub spec fn Queues.busy_until(self, line: u16) -> Int? { @lines.get(line)?.free_at }
+pub spec fn Queues.busy_until(self, line: LineId) -> Int? { @lines.get(line)?.free_at }
 
 // Whether every line comes free in the same cycle as it did in `was`.
 pub spec fn Queues.is_as_busy_as(self, was: Queues) -> Bool {
-  every line: u16 { @busy_until(line) == was.busy_until(line) }
+  every line: LineId { @busy_until(line) == was.busy_until(line) }
 }
 
 // Whether the line is busy, or has a waiter that came before this core's access.
-pub spec fn Queues.holds_up(self, core: CoreId, line: u16, now: Int) -> Bool {
+pub spec fn Queues.holds_up(self, core: CoreId, line: LineId, now: Int) -> Bool {
   (@busy_until(line) is some(cycle) and now < cycle) or any other in 0..max_cores {
     other != core
       and is_waiting_for(@waits, other, line)
@@ -63,31 +64,31 @@ pub spec fn Queues.holds_up(self, core: CoreId, line: u16, now: Int) -> Bool {
 pub fn Queues.new(line_count: Size) -> Queues { Queues { lines: List.filled(line_count, Line {}) } }
 
 // Returns the first cycle in which the line's next miss may start.
-pub inline fn Queues.free_at(self, line: u16) -> Int { @lines[line].free_at }
+pub inline fn Queues.free_at(self, line: LineId) -> Int { @lines[line].free_at }
 
 // Returns the waiter that arrived first, and the lowest of those in a tie.
-pub inline fn Queues.first(self, line: u16) -> CoreId? {
+pub inline fn Queues.first(self, line: LineId) -> CoreId? {
   claim if result is some(core) { @waits[core] is not none }
 
   @lines[line].first
 }
 
 // Whether the line has no waiters, or this core is the first of them.
-pub inline fn Queues.is_next(self, core: CoreId, line: u16) -> Bool {
+pub inline fn Queues.is_next(self, core: CoreId, line: LineId) -> Bool {
   (@first(line) else core) == core
 }
 
 // Whether the line is free in this cycle, with nobody ahead of the core.
-pub inline fn Queues.admits(self, core: CoreId, line: u16, now: Int) -> Bool {
+pub inline fn Queues.admits(self, core: CoreId, line: LineId, now: Int) -> Bool {
   claim result == not @holds_up(core, line, now)
 
   @free_at(line) <= now and @is_next(core, line)
 }
 
 // Keeps the line busy for a miss that has just started.
-pub inline fn Queues.occupy(edit self, line: u16, until: Int) {
+pub inline fn Queues.occupy(edit self, line: LineId, until: Int) {
   claim @waits == old @waits and @busy_until(line) == until
-  claim every other: u16 {
+  claim every other: LineId {
     other == line or @busy_until(other) == (old self).busy_until(other)
   }
 
@@ -95,7 +96,7 @@ pub inline fn Queues.occupy(edit self, line: u16, until: Int) {
 }
 
 // Puts the core in the line's queue, unless it already has a place.
-pub fn Queues.join(edit self, core: CoreId, line: u16, now: Int) {
+pub fn Queues.join(edit self, core: CoreId, line: LineId, now: Int) {
   claim @waits[core] == (old @waits[core] else Wait { line, since: now })
   claim every other in 0..max_cores { other == core or @waits[other] == old @waits[other] }
 
@@ -106,7 +107,7 @@ pub fn Queues.join(edit self, core: CoreId, line: u16, now: Int) {
 }
 
 // Ends and counts the core's wait, and returns its line. Returns none if it wasn't waiting.
-pub fn Queues.leave(edit self, core: CoreId, now: Int) -> u16? {
+pub fn Queues.leave(edit self, core: CoreId, now: Int) -> LineId? {
   claim @waits[core] is none and result == (old @waits[core])?.line
   claim every other in 0..max_cores { other == core or @waits[other] == old @waits[other] }
 

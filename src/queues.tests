@@ -27,10 +27,10 @@ test "a core that leaves gives up its place" {
 
 test "only the waits of at least a cycle are counted" {
   var queues = Queues.new(2)
-  for (line, since, until) in [(u16(0), 5, 5), (1, 5, 35), (1, 40, 41), (1, 50, 50)] {
+  for (line, since, until) in [(LineId(0), 5, 5), (1, 5, 35), (1, 40, 41), (1, 50, 50)] {
     queues.join(0, line, since)
     _ = queues.leave(0, until)
   }
 
-  expect queues.by_line == Map.of_pairs([(u16(1), Waited { waits: 2, longest: 30, cycles: 31 })])
+  expect queues.by_line == Map.of_pairs([(LineId(1), Waited { waits: 2, longest: 30, cycles: 31 })])
 }

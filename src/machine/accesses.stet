@@ -55,10 +55,10 @@ inline fn Machine.read_or_write(
 }
 
 // Brings the line to the core's cache, and returns the cycles that the access takes.
-inline fn Machine.fetch(edit self, id: CoreId, line: u16, access: Access) -> Delay {
+inline fn Machine.fetch(edit self, id: CoreId, line: LineId, access: Access) -> Delay {
   proved require id < @cores.size
   claim @queues.waits == old @queues.waits and @occupies_missed_lines(old self, @cores[id].clock)
-  claim every each: u16 {
+  claim every each: LineId {
     @has_missed_on(old self, each)
       == (each == line and (old @caches).would_miss(id, line, access is :write))
   }

@@ -69,7 +69,7 @@ fn Machine.has_elder(self, rivals: CoreSet, id: CoreId) -> Bool {
   claim result == @has_older_rival(rivals, id)
 
   for rival in core_set.members(rivals) {
-    invariant every other in 0..64 {
+    invariant every other in 0..core_set.max_cores {
       if has(_rest.unvisited, other) { has(rivals, other) }
     }
 
@@ -110,7 +110,7 @@ fn Machine.abort_all(edit self, victims: CoreSet, cause: Cause, address: Address
       @queues.waits[other] == if is_done { none } else { old @queues.waits[other] }
     }
 
-    invariant every other in 0..64 {
+    invariant every other in 0..core_set.max_cores {
       if has(_rest.unvisited, other) { has(victims, other) }
     }
 

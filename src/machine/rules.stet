@@ -115,7 +115,7 @@ spec fn Machine.disturbs_nobody(self, was: Machine, id: CoreId) -> Bool {
 
 // A miss is only made once its line is free, and never ahead of a core that was waiting first.
 spec fn Machine.misses_in_order(self, was: Machine) -> Bool {
-  every line: u16 {
+  every line: LineId {
     if @has_missed_on(was, line) {
       was.schedule.next() is some(taken) and not was.queues.holds_up(taken.core, line, taken.cycle)
     }
@@ -129,7 +129,7 @@ spec fn Machine.moves_only_its_line(
   id: CoreId,
   instruction: Instruction,
 ) -> Bool {
-  every line: u16 {
+  every line: LineId {
     if @has_missed_on(was, line) {
       was.missed_line(id, instruction) == line and was.abort_code(id, instruction, id) is none
     }
@@ -139,7 +139,7 @@ spec fn Machine.moves_only_its_line(
 // Each line that was missed on in the cycle `now` is busy for --transfer-cycles, and every
 // other line is as busy as it was.
 spec fn Machine.occupies_missed_lines(self, was: Machine, now: Int) -> Bool {
-  every line: u16 {
+  every line: LineId {
     if @config.transfer_cycles > 0 and @has_missed_on(was, line) {
       @queues.busy_until(line) is some(cycle) and cycle == now + @config.transfer_cycles
     } else {

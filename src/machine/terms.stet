@@ -152,7 +152,7 @@ spec fn Machine.has_charged_only(self, was: Machine, cause: Cause, address: Addr
 }
 
 // The line that the core's instruction would miss on, if it started now.
-spec fn Machine.missed_line(self, id: CoreId, instruction: Instruction) -> u16? {
+spec fn Machine.missed_line(self, id: CoreId, instruction: Instruction) -> LineId? {
   if id >= @cores.size { return none }
   access = try access_made_by(instruction)
   line = @memory.line_of(try Address.of(@cores[id].value_of(instruction.x)))
@@ -160,7 +160,7 @@ spec fn Machine.missed_line(self, id: CoreId, instruction: Instruction) -> u16? 
 }
 
 // Whether a miss has been made on the line since `was`.
-spec fn Machine.has_missed_on(self, was: Machine, line: u16) -> Bool {
+spec fn Machine.has_missed_on(self, was: Machine, line: LineId) -> Bool {
   @caches.holders_of(line) != was.caches.holders_of(line)
 }
 

@@ -52,7 +52,7 @@ inline fn Machine.may_start(edit self, turn: Turn, instruction: Instruction) -> 
 }
 
 // Returns the instruction's line, if it would miss on it and can't start yet.
-inline fn Machine.line_to_wait_for(self, turn: Turn, instruction: Instruction) -> u16? {
+inline fn Machine.line_to_wait_for(self, turn: Turn, instruction: Instruction) -> LineId? {
   access = try instruction.op.access
   line = @memory.line_of(try Address.of(@cores[turn.core].value_of(instruction.x)))
   is_hit = @caches.hits(turn.core, line, access)
