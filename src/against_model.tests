@@ -38,7 +38,7 @@ fn random_source(edit rng: Rng) -> Text {
     source += "set r6, 0\ntry{block}: begin r{pick(edit rng, "0 3 15")}, failed{block}\n"
     for _ in 0..rng.below(7) { source += "{random_instruction(edit rng)}\n" }
 
-    // Now and then it aborts, spins until another core aborts it, or makes a mistake.
+    // Now and then it aborts, spins until another core aborts it, or faults.
     ending = match rng.below(30) {
       0..=5 => "abort r2"
       6 => "spin{block}: jump spin{block}"

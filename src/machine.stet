@@ -38,19 +38,19 @@ pub data Config {
 // The aborts that were charged to one address or one cause, and the cycles that they wasted.
 pub data Blame { aborts: Int = 0, wasted_cycles: Int = 0 }
 
-pub table Mistake  | message: Str {
-  division_by_zero | "division by zero"
-  bad_address      | "the address is past the end of memory"
-  in_transaction   | "that isn't allowed in a transaction"
-  no_transaction   | "there's no transaction"
+pub table FaultKind | message: Str {
+  division_by_zero  | "division by zero"
+  bad_address       | "the address is past the end of memory"
+  in_transaction    | "that isn't allowed in a transaction"
+  no_transaction    | "there's no transaction"
 }
 
-// A mistake in a byte program, which ends the run.
-pub data Fault { core: CoreId, cycle: Int, pc: Size, instruction: Instruction, mistake: Mistake }
+// An instruction that can't be carried out, which ends the run.
+pub data Fault { core: CoreId, cycle: Int, pc: Size, instruction: Instruction, kind: FaultKind }
 
 pub Fault is Shown {
   fn text(self) -> Text {
-    "core {@core}, cycle {@cycle}, instruction {@pc} ({@instruction.assembly()}): {@mistake.message}"
+    "core {@core}, cycle {@cycle}, instruction {@pc} ({@instruction.assembly()}): {@kind.message}"
   }
 }
 

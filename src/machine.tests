@@ -143,16 +143,16 @@ test "an abort instruction reports its operand, and is charged to no address" {
 }
 
 // Runs the program beside one that never halts.
-fn mistake_in(source: Str) -> Mistake? {
+fn fault_in(source: Str) -> FaultKind? {
   _ = run_with(["spin: jump spin", "{source} | halt"]) catch Fault(fault) {
     expect fault.core == 1 and fault.pc == 1
-    return fault.mistake
+    return fault.kind
   }
 
   none
 }
 
-test mistake_in {
+test fault_in {
   "set r1, 1 | div r1, r1, r2"    => :division_by_zero
   "set r1, 65536 | load r1, [r1]" => :bad_address
   "set r1, 65536 | peek r1, [r1]" => :bad_address
@@ -163,7 +163,7 @@ test mistake_in {
   "work 1 | abort 0"              => :no_transaction
 }
 
-test "a mistake that an earlier abort would have prevented isn't made" {
+test "a fault that an earlier abort would have prevented doesn't happen" {
   machine = run_with([
     once("", "load r1, [0] | work 50 | div r1, r1, r1"),
     "work 40 | store r1, [0] | halt",

@@ -46,15 +46,15 @@ inline fn Machine.execute(edit self, id: CoreId, instruction: Instruction) {
 
   x = @cores[id].value_of(instruction.x)
   if instruction.op.access is some(access) {
-    @make_access(id, instruction, access, Address.of(x) else fail Mistake.bad_address)
+    @make_access(id, instruction, access, Address.of(x) else fail FaultKind.bad_address)
     return
   }
 
   is_in_transaction = @cores[id].is_in_transaction()
   match instruction.op {
-    :halt | :begin | :giveup if is_in_transaction => fail Mistake.in_transaction
-    :commit | :abort if not is_in_transaction => fail Mistake.no_transaction
-    :div | :rem if x == 0 => fail Mistake.division_by_zero
+    :halt | :begin | :giveup if is_in_transaction => fail FaultKind.in_transaction
+    :commit | :abort if not is_in_transaction => fail FaultKind.no_transaction
+    :div | :rem if x == 0 => fail FaultKind.division_by_zero
     :begin => @cores[id].begin(instruction.a, instruction.target, begin_cycles)
     :commit => @commit(id)
     :abort => @roll_back(id, :explicit, none, x, @cores[id].clock)

@@ -61,8 +61,8 @@ inline fn Machine.take_turn(edit self, has_queues: Bool) -> Bool {
 
   if has_queues and not @may_start(turn, instruction) { return true }
 
-  @execute(id, instruction) catch mistake {
-    fail Fault { core: id, cycle: turn.cycle, pc, instruction, mistake }
+  @execute(id, instruction) catch kind {
+    fail Fault { core: id, cycle: turn.cycle, pc, instruction, kind }
   }
 
   if instruction.op is :halt {
